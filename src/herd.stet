@@ -1,0 +1,21 @@
+// How yawns pass from hippo to hippo.
+import ./hippo { Glimpse, Hippo }
+import ./lake { Spot }
+
+pub fn is_still(herd: [Hippo]) -> Bool { herd.all(each_one => not each_one.is_yawning()) }
+
+// Returns the herd one tick later. `prompted` is a hippo that sees the hygienist yawn.
+pub fn next(herd: [Hippo], prompted: Size?) -> List<Hippo> {
+  claim result.size == herd.size
+
+  is_lake_still = is_still(herd)
+  yawners = herd.filter(other => other.seen_within() > 0)
+  List.filled_by(herd.size, index => {
+    glimpse: Glimpse = if prompted == index { :yawn } else { glimpse_from(herd[index].at, yawners) }
+    herd[index].next(glimpse, is_lake_still)
+  })
+}
+
+fn glimpse_from(spot: Spot, yawners: [Hippo]) -> Glimpse {
+  if yawners.any(other => spot.is_within(other.seen_within(), other.at)) { :yawn } else { :nothing }
+}

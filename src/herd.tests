@@ -1,0 +1,29 @@
+import random
+import ./lake
+
+fn hippo_at(x: lake.Across) -> Hippo { Hippo { at: Spot { x, y: 0 } } }
+
+// Prompts the first hippo, and counts each one's yawns until the lake is still.
+fn yawn_counts(start: [Hippo]) -> List<Int> {
+  var herd = next(start, 0), counts = List.filled(start.size, 0)
+  while not is_still(herd) {
+    for index, member in herd {
+      if member.mood == :yawning(0) { counts[index] += 1 }
+    }
+
+    herd = next(herd, none)
+  }
+
+  counts
+}
+
+test "a yawn passes along a line of hippos, as far as the first gap that's too wide" {
+  line = [hippo_at(0), hippo_at(100), hippo_at(275), hippo_at(451), hippo_at(551)]
+  expect yawn_counts(line) == [1, 1, 1, 0, 0]
+}
+
+test "left alone, one yawn makes one ring that reaches every hippo once" {
+  var rng = random.new(each(1, 2, 3))
+  herd = lake.scatter(edit rng).map(at => Hippo { at })
+  expect yawn_counts(herd).all(count => count == 1)
+}

@@ -1,0 +1,62 @@
+// One hippo: how its yawn unfolds, how far it's seen, and when it can yawn again. Time is counted
+// in ticks, and a tick is one frame of the film.
+import ./lake { Spot }
+
+pub const yawn_ticks = 16
+pub const open_from = 3  // The mouth is open from this age of a yawn through `open_until`.
+pub const open_until = 13
+pub const rest_ticks = 12
+pub const yawns_before_dozing = 10
+pub const plain_sight = 175  // how far a yawn is seen through the mist
+
+pub type Age = Int where 0 <= it < yawn_ticks
+pub type RestLeft = Int where 1 <= it <= rest_ticks
+pub type YawnsLeft = Int where 0 <= it <= yawns_before_dozing
+pub type Mood = calm | yawning(Age) | resting(RestLeft)
+
+pub data Hippo { at: Spot, mood: Mood = :calm, yawns_left: YawnsLeft = yawns_before_dozing }
+
+// What a hippo sees during one tick.
+pub type Glimpse = nothing | yawn
+
+pub fn Hippo.is_yawning(self) -> Bool { @mood is :yawning(_) }
+
+pub fn Hippo.is_open(self) -> Bool { @mood is :yawning(age) and open_from <= age <= open_until }
+
+pub fn Hippo.is_ready(self) -> Bool { @mood is :calm and @yawns_left > 0 }
+
+// A yawn is noticed farther away as the mouth widens. Its steady growth keeps the rings round.
+table noticed_within(age: Age) -> u16 {
+  0..=3  => 0
+  4      => 120
+  5      => 144
+  6      => 168
+  7..=13 => plain_sight
+  else   => 0
+}
+
+// How far away this hippo's yawn can be seen right now.
+pub fn Hippo.seen_within(self) -> u16 {
+  claim if result > 0 { @is_open() }
+
+  :yawning(age) = @mood else return 0
+  noticed_within(age)
+}
+
+// Returns this hippo one tick later. A dozing hippo wakes once the lake is still.
+pub fn Hippo.next(self, glimpse: Glimpse, is_lake_still: Bool) -> Hippo {
+  var next = self
+  if is_lake_still { next.yawns_left = yawns_before_dozing }
+  match @mood {
+    :calm => if @is_ready() and glimpse is not :nothing {
+      next.mood = :yawning(0)
+      next.yawns_left -= 1
+    }
+    :yawning(age) => {
+      next.mood = if age + 1 < yawn_ticks { :yawning(age + 1) } else { :resting(rest_ticks) }
+    }
+    :resting(left) => next.mood = if left > 1 { :resting(left - 1) } else { :calm }
+  }
+
+  next
+}
