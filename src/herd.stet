@@ -17,5 +17,12 @@ pub fn next(herd: [Hippo], prompted: Size?) -> List<Hippo> {
 }
 
 fn glimpse_from(spot: Spot, yawners: [Hippo]) -> Glimpse {
-  if yawners.any(other => spot.is_within(other.seen_within(), other.at)) { :yawn } else { :nothing }
+  var glimpse = Glimpse.nothing
+  for yawner in yawners {
+    if not spot.is_within(yawner.seen_within(), yawner.at) { continue }
+    if not spot.is_within(hippo.plain_sight, yawner.at) { return :gleam }
+    glimpse = :yawn
+  }
+
+  glimpse
 }

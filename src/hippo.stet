@@ -7,17 +7,26 @@ pub const open_from = 3  // The mouth is open from this age of a yawn through `o
 pub const open_until = 13
 pub const rest_ticks = 12
 pub const yawns_before_dozing = 10
-pub const plain_sight = 175  // how far a yawn is seen through the mist
+pub const plain_sight = 175  // how far a yawn with dull teeth is seen through the mist
+pub const tooth_count = 4
+pub const full_shine = 500  // A tooth loses one of these on each tick.
 
 pub type Age = Int where 0 <= it < yawn_ticks
 pub type RestLeft = Int where 1 <= it <= rest_ticks
 pub type YawnsLeft = Int where 0 <= it <= yawns_before_dozing
+pub type Tooth = Int where 0 <= it < tooth_count
+pub type Shine = Int where 0 <= it <= full_shine
 pub type Mood = calm | yawning(Age) | resting(RestLeft)
 
-pub data Hippo { at: Spot, mood: Mood = :calm, yawns_left: YawnsLeft = yawns_before_dozing }
+pub data Hippo {
+  at: Spot,
+  mood: Mood = :calm,
+  yawns_left: YawnsLeft = yawns_before_dozing,
+  teeth: [Shine; tooth_count] = [0; tooth_count],
+}
 
-// What a hippo sees during one tick.
-pub type Glimpse = nothing | yawn
+// What a hippo sees during one tick. A gleam is a yawn that only clean teeth have made visible.
+pub type Glimpse = nothing | yawn | gleam
 
 pub fn Hippo.is_yawning(self) -> Bool { @mood is :yawning(_) }
 
@@ -25,14 +34,25 @@ pub fn Hippo.is_open(self) -> Bool { @mood is :yawning(age) and open_from <= age
 
 pub fn Hippo.is_ready(self) -> Bool { @mood is :calm and @yawns_left > 0 }
 
-// A yawn is noticed farther away as the mouth widens. Its steady growth keeps the rings round.
+pub fn Hippo.shine(self) -> Int { @teeth[0] + @teeth[1] + @teeth[2] + @teeth[3] }
+
+// How far this hippo's teeth show through the mist. Each newly cleaned one adds 150.
+pub fn Hippo.gleam_range(self) -> u16 { u16(plain_sight + @shine() * 3 / 10) }
+
+// A yawn is noticed farther away as the mouth widens. The slow, steady start keeps the rings round,
+// and the rush at the end only matters to a hippo with clean teeth.
 table noticed_within(age: Age) -> u16 {
-  0..=3  => 0
-  4      => 120
-  5      => 144
-  6      => 168
-  7..=13 => plain_sight
-  else   => 0
+  0..=3   => 0
+  4       => 120
+  5       => 144
+  6       => 168
+  7       => 192
+  8       => 300
+  9       => 420
+  10      => 540
+  11      => 660
+  12..=13 => 780
+  else    => 0
 }
 
 // How far away this hippo's yawn can be seen right now.
@@ -40,12 +60,13 @@ pub fn Hippo.seen_within(self) -> u16 {
   claim if result > 0 { @is_open() }
 
   :yawning(age) = @mood else return 0
-  noticed_within(age)
+  min(noticed_within(age), @gleam_range())
 }
 
 // Returns this hippo one tick later. A dozing hippo wakes once the lake is still.
 pub fn Hippo.next(self, glimpse: Glimpse, is_lake_still: Bool) -> Hippo {
   var next = self
+  for edit shine in next.teeth { shine = max(shine - 1, 0) }
   if is_lake_still { next.yawns_left = yawns_before_dozing }
   match @mood {
     :calm => if @is_ready() and glimpse is not :nothing {
@@ -55,6 +76,9 @@ pub fn Hippo.next(self, glimpse: Glimpse, is_lake_still: Bool) -> Hippo {
     :yawning(age) => {
       next.mood = if age + 1 < yawn_ticks { :yawning(age + 1) } else { :resting(rest_ticks) }
     }
+    // A gleam dazzles a resting hippo, which has to start its rest over. That tears a gap in the
+    // next wave, and the torn ends curl into spirals. Without it there would only be rings.
+    :resting(_) if glimpse is :gleam => next.mood = :resting(rest_ticks)
     :resting(left) => next.mood = if left > 1 { :resting(left - 1) } else { :calm }
   }
 

@@ -20,3 +20,20 @@ test "a dozing hippo wakes when the lake is still, and not before" {
   expect not dozing.next(:nothing, false).is_ready()
   expect dozing.next(:nothing, true) == stone
 }
+
+test "each clean tooth adds to the gleam, which fades to nothing in 500 ticks" {
+  expect stone.gleam_range() == 175
+  expect Hippo { ..stone, teeth: [0, 500, 0, 0] }.gleam_range() == 325
+
+  var subject = Hippo { ..stone, teeth: [500; 4] }
+  expect subject.gleam_range() == 775
+  for _ in 0..499 { subject = subject.next(:nothing, true) }
+  expect subject.teeth == [1; 4]
+  expect subject.next(:nothing, true) == stone
+}
+
+test "a gleam restarts a rest, and a plain yawn doesn't" {
+  resting = Hippo { ..stone, mood: :resting(3) }
+  expect resting.next(:gleam, false).mood == :resting(12)
+  expect resting.next(:yawn, false).mood == :resting(2)
+}
