@@ -30,13 +30,13 @@ test "left alone, one yawn makes one ring that reaches every hippo once" {
 
 test "clean teeth carry a yawn over a wide gap, and only away from their owner" {
   cleaned = Hippo { ..hippo_at(1000), teeth: [500; 4] }
-  expect yawn_counts([cleaned, hippo_at(1700), hippo_at(200)]) == [1, 1, 0]
-  expect yawn_counts([hippo_at(1700), cleaned]) == [1, 0]
+  expect yawn_counts([cleaned, hippo_at(1600), hippo_at(300)]) == [1, 1, 0]
+  expect yawn_counts([hippo_at(1600), cleaned]) == [1, 0]
 }
 
 test "a gleam dazzles only the resting hippos that are beyond plain sight" {
   cleaned = Hippo { ..hippo_at(0), mood: :yawning(12), teeth: [500; 4] }
-  resting = [175, 176, 775, 776].map(x => Hippo { ..hippo_at(x), mood: :resting(5) })
+  resting = [175, 176, 675, 676].map(x => Hippo { ..hippo_at(x), mood: :resting(5) })
   moods = next([cleaned] + resting, none).map(member => member.mood)
-  expect moods[1..] == [:resting(4), :resting(12), :resting(12), :resting(4)]
+  expect moods[1..] == [:resting(4), :resting(10), :resting(10), :resting(4)]
 }

@@ -5,7 +5,7 @@ import ./lake { Spot }
 pub const yawn_ticks = 16
 pub const open_from = 3  // The mouth is open from this age of a yawn through `open_until`.
 pub const open_until = 13
-pub const rest_ticks = 12
+pub const rest_ticks = 10
 pub const yawns_before_dozing = 10
 pub const plain_sight = 175  // how far a yawn with dull teeth is seen through the mist
 pub const tooth_count = 4
@@ -36,8 +36,8 @@ pub fn Hippo.is_ready(self) -> Bool { @mood is :calm and @yawns_left > 0 }
 
 pub fn Hippo.shine(self) -> Int { @teeth[0] + @teeth[1] + @teeth[2] + @teeth[3] }
 
-// How far this hippo's teeth show through the mist. Each newly cleaned one adds 150.
-pub fn Hippo.gleam_range(self) -> u16 { u16(plain_sight + @shine() * 3 / 10) }
+// How far this hippo's teeth show through the mist. Each newly cleaned one adds 125.
+pub fn Hippo.gleam_range(self) -> u16 { u16(plain_sight + @shine() / 4) }
 
 // A yawn is noticed farther away as the mouth widens. The slow, steady start keeps the rings round,
 // and the rush at the end only matters to a hippo with clean teeth.
@@ -51,7 +51,7 @@ table noticed_within(age: Age) -> u16 {
   9       => 420
   10      => 540
   11      => 660
-  12..=13 => 780
+  12..=13 => 675
   else    => 0
 }
 

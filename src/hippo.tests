@@ -12,7 +12,7 @@ fn yawn_starts(ticks: Int) -> List<Int> {
 }
 
 test "a pestered hippo rests between yawns, and dozes off after ten" {
-  expect yawn_starts(1000) == [0, 29, 58, 87, 116, 145, 174, 203, 232, 261]
+  expect yawn_starts(1000) == [0, 27, 54, 81, 108, 135, 162, 189, 216, 243]
 }
 
 test "a dozing hippo wakes when the lake is still, and not before" {
@@ -23,10 +23,10 @@ test "a dozing hippo wakes when the lake is still, and not before" {
 
 test "each clean tooth adds to the gleam, which fades to nothing in 500 ticks" {
   expect stone.gleam_range() == 175
-  expect Hippo { ..stone, teeth: [0, 500, 0, 0] }.gleam_range() == 325
+  expect Hippo { ..stone, teeth: [0, 500, 0, 0] }.gleam_range() == 300
 
   var subject = Hippo { ..stone, teeth: [500; 4] }
-  expect subject.gleam_range() == 775
+  expect subject.gleam_range() == 675
   for _ in 0..499 { subject = subject.next(:nothing, true) }
   expect subject.teeth == [1; 4]
   expect subject.next(:nothing, true) == stone
@@ -34,6 +34,6 @@ test "each clean tooth adds to the gleam, which fades to nothing in 500 ticks" {
 
 test "a gleam restarts a rest, and a plain yawn doesn't" {
   resting = Hippo { ..stone, mood: :resting(3) }
-  expect resting.next(:gleam, false).mood == :resting(12)
+  expect resting.next(:gleam, false).mood == :resting(10)
   expect resting.next(:yawn, false).mood == :resting(2)
 }

@@ -1,0 +1,103 @@
+// The hygienist: whom she treats, when she dares to reach in, and what she does when all is still.
+import ./herd
+import ./hippo { Hippo, Tooth }
+import ./lake { Spot }
+
+pub const arm_length = 100
+pub const strokes_per_tooth = 3
+pub const drowsing_ticks = 30
+pub const yawn_ticks = 12
+pub const widest_yawn = 8  // the age at which her patient notices her yawn
+
+const rowing_speed = 48
+const mooring_distance = 90
+const favorite_trip = 1100
+
+pub type StrokesLeft = Int where 1 <= it <= strokes_per_tooth
+pub type Drowsiness = Int where 1 <= it <= drowsing_ticks
+pub type YawnAge = Int where 0 <= it < yawn_ticks
+
+pub type Task =
+  | rowing
+  | waiting                // beside her patient, for its mouth to open
+  | brushing(StrokesLeft)  // This is the only time that her arm is in a mouth.
+  | drowsing(Drowsiness)
+  | yawning(YawnAge)
+
+// `tooth` is the one that she's brushing, or will brush next.
+pub data Hygienist { at: Spot, patient: Size, tooth: Tooth = 0, task: Task = :rowing }
+
+// She likes dull teeth, a hippo that the wave has yet to reach, and a trip that's long enough to
+// overtake that wave. She would rather not end up by the shore. The trip's length matters: after a
+// short one, nobody behind the wave has rested by the time her patient gleams, and no spirals form.
+fn reluctance(from: Spot, candidate: Hippo) -> Int {
+  trip = (from.distance(candidate.at) - favorite_trip).abs()
+  missed_wave = if candidate.is_ready() { 0 } else { 200 }
+  candidate.shine() + missed_wave + trip + candidate.at.distance(lake.middle) / 4
+}
+
+pub fn choose_patient(from: Spot, hippos: [Hippo]) -> Size {
+  require hippos.size > 0
+  claim result < hippos.size
+
+  hippos.find_min_by(candidate => reluctance(from, candidate)) else panic("the herd isn't empty")
+}
+
+// She starts on a tooth only if the mouth will still be open on the tick after her last stroke.
+fn has_time_for_a_tooth(patient: Hippo) -> Bool {
+  patient.mood is :yawning(age) and hippo.open_from <= age <= hippo.open_until - strokes_per_tooth
+}
+
+// Takes her next turn, after the hippos have had theirs.
+pub fn Hygienist.act(edit self, edit hippos: List<Hippo>) {
+  require @patient < hippos.size
+
+  match @task {
+    :brushing(left) if left > 1 => @task = :brushing(left - 1)
+    :brushing(_) => {
+      hippos[@patient].teeth[@tooth] = hippo.full_shine
+      @move_to_next_tooth(hippos)
+      @take_up_task(hippos)
+    }
+    :yawning(age) if age + 1 < yawn_ticks => @task = :yawning(age + 1)
+    :rowing | :waiting | :drowsing(_) | :yawning(_) => @take_up_task(hippos)
+  }
+}
+
+// She lingers with a patient, however many yawns it takes, until she has done all of its teeth.
+fn Hygienist.move_to_next_tooth(edit self, hippos: [Hippo]) {
+  if @tooth + 1 < hippo.tooth_count {
+    @tooth += 1
+  } else {
+    @tooth = 0
+    @patient = choose_patient(@at, hippos)
+  }
+}
+
+fn Hygienist.take_up_task(edit self, hippos: [Hippo]) {
+  patient = hippos[@patient]
+  if not @at.is_within(arm_length, patient.at) {
+    @at = row(@at, patient.at)
+    @task = :rowing
+  } else if has_time_for_a_tooth(patient) {
+    @task = :brushing(strokes_per_tooth)
+  } else if herd.is_still(hippos) {
+    @task = sleepier(@task)
+  } else {
+    @task = :waiting
+  }
+}
+
+fn sleepier(task: Task) -> Task {
+  :drowsing(drowsiness) = task else return :drowsing(1)
+  if drowsiness < drowsing_ticks { :drowsing(drowsiness + 1) } else { :yawning(0) }
+}
+
+fn row(from: Spot, goal: Spot) -> Spot {
+  distance = from.distance(goal)
+  stroke = min(rowing_speed, distance - mooring_distance)
+  Spot {
+    x: from.x + (goal.x - from.x) * stroke / distance,
+    y: from.y + (goal.y - from.y) * stroke / distance,
+  }
+}

@@ -1,0 +1,97 @@
+import shading
+
+test "she rows in, grows sleepy and yawns, and then one hippo opens" {
+  var night = Night.new(each(1, 2)), tasks = List<hygienist.Task>()
+  while herd.is_still(night.hippos) {
+    tasks.push(night.her.task)
+    night.tick()
+  }
+
+  tasks.dedup()
+  expect tasks[0] == :rowing
+  expect tasks[1..31] == List.filled_by(30, index => hygienist.Task.drowsing(index + 1))
+  expect tasks[31..] == List.filled_by(9, age => hygienist.Task.yawning(age))
+  expect night.hippos.count(member => member.is_yawning()) == 1
+  expect night.hippos[night.her.patient].is_yawning()
+}
+
+// Everything that's needed to tell a spiral from a ring.
+data Diary {
+  spots: List<Spot>,
+  yawn_starts: List<List<Int>>,
+  her_yawns: List<Int> = [],
+  treated: List<(Int, Spot)> = [],
+}
+
+fn keep_diary(take night: Night, ticks: Int, after_tick: fn(edit Night)) -> Diary {
+  spots = night.hippos.map(member => member.at)
+  var diary = Diary { spots, yawn_starts: spots.map(_ => List<Int>()) }
+  for tick in 0..ticks {
+    night.tick()
+    after_tick(edit night)
+    for index, member in night.hippos {
+      if member.mood == :yawning(0) { diary.yawn_starts[index].push(tick) }
+    }
+
+    if night.her.task == :yawning(0) { diary.her_yawns.push(tick) }
+    if night.her.task is :brushing(_) { diary.treated.push((tick, night.her.at)) }
+  }
+
+  diary
+}
+
+// Follows one wave twice around a loop of hippos. A ring or a straight front leads back to the yawn
+// that it started from. Only a wave that circles leads to the next yawn but one.
+fn Diary.circles(self, loop_of_hippos: [Int], start: Int) -> Bool {
+  var tick = start
+  for step in 1..=loop_of_hippos.size * 2 {
+    starts = @yawn_starts[loop_of_hippos[step % loop_of_hippos.size]]
+    tick = starts.first_where(other => (other - tick).abs() <= 10) else return false
+  }
+
+  (tick - start).abs() >= 2 * (hippo.yawn_ticks + hippo.rest_ticks)
+}
+
+// Returns when and where waves circled.
+fn Diary.spirals(self) -> List<(Int, Spot)> {
+  var found = List<(Int, Spot)>()
+  for x in 400..=4400 by 200 {
+    for y in 400..=2400 by 200 {
+      loop_of_hippos = List.filled_by(12, hour => {
+        offset = shading.direction(F32(hour * 30).to_radians()) * 280
+        mark = Spot { x: x + offset.x.to_int_clamped(), y: y + offset.y.to_int_clamped() }
+        @spots.find_min_by(spot => spot.distance_squared(mark)) else panic("the lake is empty")
+      })
+
+      for start in @yawn_starts[loop_of_hippos[0]] {
+        if @circles(loop_of_hippos, start) { found.push((start, Spot { x, y })) }
+      }
+    }
+  }
+
+  found
+}
+
+test "waves circle near the places where she has lingered" {
+  diary = keep_diary(Night.new(each(1, 2, 3, 4)), 720, (edit _) => {})
+  spirals = diary.spirals()
+  expect spirals.size >= 10
+
+  // A spiral may wander later, but the first is born within a few lengths of a gleam's edge.
+  (born, center) = spirals.min_by(spiral => spiral.0) else panic("there are spirals")
+  expect diary.treated.any(((tick, spot)) => tick < born and spot.is_within(900, center))
+}
+
+test "if her work leaves no shine, there are only rings" {
+  diary = keep_diary(Night.new(each(1, 2)), 720, (edit night) => {
+    for edit member in night.hippos { member.teeth = [0; 4] }
+  })
+
+  expect diary.spirals() == []
+  expect diary.her_yawns.size >= 4
+  for round in 1..diary.her_yawns.size {
+    for starts in diary.yawn_starts {
+      expect starts.count(tick => diary.her_yawns[round - 1] < tick < diary.her_yawns[round]) == 1
+    }
+  }
+}
