@@ -1,12 +1,26 @@
 // How yawns pass from hippo to hippo.
 import ./hippo { Glimpse, Hippo }
 import ./lake { Spot }
+import ./rules
 
 pub fn is_still(herd: [Hippo]) -> Bool { herd.all(each_one => not each_one.is_yawning()) }
 
 // Returns the herd one tick later. `prompted` is a hippo that sees the hygienist yawn.
 pub fn next(herd: [Hippo], prompted: Size?) -> List<Hippo> {
   claim result.size == herd.size
+  claim every index, member in herd {
+    if result[index].mood is :yawning(0) and prompted != index {
+      any other in herd { rules.sees_yawn(member.at, other) }
+    }
+  }
+
+  claim every index, member in herd {
+    if member.is_ready() {
+      every other in herd {
+        if rules.sees_widest_yawn(member.at, other) { result[index].mood is :yawning(0) }
+      }
+    }
+  }
 
   is_lake_still = is_still(herd)
   yawners = herd.filter(other => other.seen_within() > 0)
@@ -17,6 +31,9 @@ pub fn next(herd: [Hippo], prompted: Size?) -> List<Hippo> {
 }
 
 fn glimpse_from(spot: Spot, yawners: [Hippo]) -> Glimpse {
+  claim (result is not :nothing)
+    == any yawner in yawners { spot.is_within(yawner.seen_within(), yawner.at) }
+
   var glimpse = Glimpse.nothing
   for yawner in yawners {
     if not spot.is_within(yawner.seen_within(), yawner.at) { continue }

@@ -57,8 +57,6 @@ table noticed_within(age: Age) -> u16 {
 
 // How far away this hippo's yawn can be seen right now.
 pub fn Hippo.seen_within(self) -> u16 {
-  claim if result > 0 { @is_open() }
-
   :yawning(age) = @mood else return 0
   min(noticed_within(age), @gleam_range())
 }

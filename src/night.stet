@@ -4,11 +4,17 @@ import ./herd
 import ./hippo { Hippo }
 import ./hygienist { Hygienist }
 import ./lake { Spot }
+import ./rules
 
 const launch = Spot { x: 1500, y: 1800 }
 
 pub type Night { pub readonly hippos: List<Hippo>, pub readonly her: Hygienist }
   claim @her.patient < @hippos.size
+  claim @her.task is :rowing or rules.is_near(@her.at, @hippos[@her.patient].at, 100)
+  // Her arm is only ever in an open mouth, which will still be open when she has taken it out.
+  claim if @her.task is :brushing(left) { rules.stays_open(@hippos[@her.patient], left) }
+  // She grows sleepy, and begins to yawn, only when the whole lake is still.
+  claim if @her.task is :drowsing(_) | :yawning(0) { rules.nobody_yawns(@hippos) }
 
 pub fn Night.new(seed: Int) -> Night {
   var rng = random.new(seed)
@@ -18,7 +24,51 @@ pub fn Night.new(seed: Int) -> Night {
 }
 
 pub fn Night.tick(edit self) {
+  spec before = old @hippos
+  spec her = old @her
+  claim @hippos.size == before.size
+  claim every index, member in @hippos { member.at == before[index].at }
+
+  // Her yawn starts from its beginning, where Night's claim says that the lake is still.
+  claim if @her.task is :yawning(age) { age == 0 or her.task == :yawning(age - 1) }
+
+  // Every yawn is caught from one that the hippo can see.
+  claim every member in @hippos {
+    if member.mood is :yawning(0) {
+      rules.sees_her_yawn(member.at, her)
+        or any other in before { rules.sees_yawn(member.at, other) }
+    }
+  }
+
+  // A hippo that's rested and awake can't resist a yawn at its widest, as far off as the teeth
+  // show.
+  claim every index, member in before {
+    if member.mood is :calm and member.yawns_left > 0 {
+      every other in before {
+        if rules.sees_widest_yawn(member.at, other) { @hippos[index].mood is :yawning(0) }
+      }
+    }
+  }
+
+  claim every index, member in @hippos { rules.keeps_its_rest(before[index], member) }
+
+  // Every tooth dulls a little, apart from one that she has just finished.
+  claim every index, member in @hippos {
+    every tooth in 0..4 {
+      if her.task is :brushing(1) and index == her.patient and tooth == her.tooth {
+        member.teeth[tooth] == 500
+      } else {
+        member.teeth[tooth] == max(before[index].teeth[tooth] - 1, 0)
+      }
+    }
+  }
+
+  // The lake always falls still, since until it does, this count falls and it can't go below 0.
+  claim rules.nobody_yawns(before)
+    or 0 <= rules.all_yawning_left(@hippos) < rules.all_yawning_left(before)
+
   prompted = if @her.task == :yawning(hygienist.widest_yawn) { some(@her.patient) } else { none }
   @hippos = herd.next(@hippos, prompted)
   @her.act(edit @hippos)
+  proof if not rules.nobody_yawns(before) { rules.less_is_left(before, @hippos) }
 }

@@ -15,6 +15,21 @@ test "she rows in, grows sleepy and yawns, and then one hippo opens" {
   expect night.hippos[night.her.patient].is_yawning()
 }
 
+test "however long the night, the lake is never still for long, and each yawn of hers is caught" {
+  var night = Night.new(each(5, 6)), still_for = 0, rounds = 0
+  for _ in 0..5000 {
+    night.tick()
+    still_for = if herd.is_still(night.hippos) { still_for + 1 } else { 0 }
+    expect still_for <= 80
+    if night.her.task == :yawning(9) {
+      expect night.hippos[night.her.patient].mood == :yawning(0)
+      rounds += 1
+    }
+  }
+
+  expect rounds >= 7
+}
+
 // Everything that's needed to tell a spiral from a ring.
 data Diary {
   spots: List<Spot>,

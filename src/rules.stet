@@ -1,0 +1,70 @@
+// The brief's rules, in terms that claims can use. They're written from SPEC.md and README.md with
+// their own numbers, and call none of the simulation's functions, so that a slip there can't hide.
+import ./hippo { Hippo }
+import ./hygienist { Hygienist }
+import ./lake { Spot }
+
+pub spec fn is_near(a: Spot, b: Spot, limit: Int) -> Bool {
+  (a.x - b.x) * (a.x - b.x) + (a.y - b.y) * (a.y - b.y) <= limit * limit
+}
+
+pub spec fn nobody_yawns(hippos: [Hippo]) -> Bool {
+  every member in hippos { member.mood is not :yawning(_) }
+}
+
+// Whether the mouth is open now, and will still be after this many more ticks.
+pub spec fn stays_open(member: Hippo, ticks: Int) -> Bool {
+  member.mood is :yawning(age) and age >= 3 and age + ticks <= 13
+}
+
+pub spec fn sight_of(yawner: Hippo) -> Int {
+  175 + (yawner.teeth[0] + yawner.teeth[1] + yawner.teeth[2] + yawner.teeth[3]) / 4
+}
+
+pub spec fn sees_yawn(spot: Spot, yawner: Hippo) -> Bool {
+  stays_open(yawner, 0) and is_near(spot, yawner.at, sight_of(yawner))
+}
+
+pub spec fn sees_widest_yawn(spot: Spot, yawner: Hippo) -> Bool {
+  yawner.mood == :yawning(12) and is_near(spot, yawner.at, sight_of(yawner))
+}
+
+pub spec fn sees_her_yawn(spot: Spot, her: Hygienist) -> Bool {
+  her.task is :yawning(_) and is_near(her.at, spot, 100)
+}
+
+// A yawn begins only in a calm hippo, and runs its course. Ten ticks of rest come next, and a rest
+// may be drawn out but is never cut short.
+pub spec fn keeps_its_rest(before: Hippo, after: Hippo) -> Bool {
+  match before.mood {
+    :calm => after.mood is :calm | :yawning(0)
+    :yawning(15) => after.mood is :resting(10)
+    :yawning(age) => after.mood is :yawning(later) and later == age + 1
+    :resting(1) => after.mood is :calm | :resting(_)
+    :resting(left) => after.mood is :resting(later) and later >= left - 1
+  }
+}
+
+// An upper bound on how many more ticks this hippo can spend yawning before the lake is still.
+pub spec fn yawning_left(member: Hippo) -> Int {
+  claim result >= 0
+
+  member.yawns_left * 17 + if member.mood is :yawning(age) { 16 - age } else { 0 }
+}
+
+pub spec fn all_yawning_left(hippos: [Hippo]) -> Int { hippos.sum(member => yawning_left(member)) }
+
+pub proof fn less_is_left(before: [Hippo], after: [Hippo]) {
+  require before.size == after.size
+  require every index, member in before { yawning_left(after[index]) <= yawning_left(member) }
+  claim 0 <= all_yawning_left(after) <= all_yawning_left(before)
+  claim every index, member in before {
+    if yawning_left(after[index]) < yawning_left(member) {
+      all_yawning_left(after) < all_yawning_left(before)
+    }
+  }
+
+  if before.size > 0 {
+    less_is_left(before[..before.size - 1], after[..after.size - 1])
+  }
+}
