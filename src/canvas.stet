@@ -1,6 +1,6 @@
 // Painting in the lake's own units, and saving the result as a PPM picture. Colors are mixed as
 // they are shown, without gamma, which suits paint better than it would suit light.
-import shading { Rgb, Vec2, black, saturate, vec2, white }
+import shading { Rgb, Vec2, black, mix, saturate, vec2, white }
 import ./lake
 
 pub type Width = Int where 16 <= it <= 16_384  // The widest picture takes about 480 MB.
@@ -98,4 +98,10 @@ pub inline fn disc(point: Vec2, center: Vec2, radius: F32) -> F32 {
 
 pub inline fn oval(point: Vec2, center: Vec2, radii: Vec2) -> F32 {
   (((point - center) / radii).length() - 1) * min(radii.x, radii.y)
+}
+
+// A line with round ends, which tapers from one radius to the other.
+pub inline fn stroke(point: Vec2, from: Vec2, to: Vec2, from_radius: F32, to_radius: F32) -> F32 {
+  along = saturate((point - from).dot(to - from) / (to - from).length_squared())
+  disc(point, from.mix(to, along), mix(from_radius, to_radius, along))
 }

@@ -1,31 +1,46 @@
 // The command. Only this module reaches the outside world.
 import cli
 import io
-import random
-import shading { gray, vec2 }
 import ./canvas
-import ./lake
+import ./film { Film }
 
-// Paints a lake of hippos at night, as a PPM picture.
+// Paints a night on a lake of yawning hippos, as PPM frames to be played at 12 a second.
 data Options {
+  out: cli.File?,             // save the frames in this folder, and don't print them
+  frames: FrameCount = 720,   // how many frames to paint
+  start: FrameNumber = 0,     // the number of the first frame to paint
   seed: Int = 1,              // choose another lake
-  width: canvas.Width = 960,  // in pixels
-}
+  width: canvas.Width = 960,  // of each frame, in pixels
+} where frames <= Int.max_value() - start, "--start and --frames add up to too much"
 
-Options is cli.Cli
+type FrameCount = Int where it >= 1
+type FrameNumber = Int where it >= 0
+
+Options is cli.Cli { out as "-o --out FOLDER" }
+
+fn make_film(options: Options) {
+  if options.out is some(folder) { io.make_folders(folder.path()) }
+  var film = Film.new(options.seed)
+  for _ in 0..options.start { film.advance() }
+  for number in options.start..options.start + options.frames {
+    frame = film.frame(options.width)
+    if options.out is some(folder) {
+      // A frame can be painted again, so it isn't worth waiting for the disk.
+      io.save("{folder.path()}/{number.zero_pad(5)}.ppm", frame, durable: false)
+    } else {
+      io.write_stdout(frame)
+    }
+
+    film.advance()
+  }
+}
 
 fn main() -> u8 {
   options = cli.read<Options>("hippos") catch e { return cli.report(e) }
-  var rng = random.new(options.seed)
-  stones = lake.scatter(edit rng).map(canvas.place)
-  file = canvas.picture(options.width, canvas.whole_lake, (edit band) => {
-    for stone in stones {
-      band.paint(stone, 40, (edit dab) => {
-        dab.fill(canvas.oval(dab.at, stone, vec2(38, 28)), gray(0.3))
-      })
-    }
-  })
+  if options.out is none and Terminal.is_terminal(:output) {
+    return cli.report(cli.invalid("hippos", "give --out a folder, or pipe the frames to a player"))
+  }
 
-  io.write_stdout(file) catch e { return io.report(1, "hippos: {e}") }
+  make_film(options) catch e { return io.report(1, "hippos: {e}") }
   0
 }

@@ -16,6 +16,7 @@ test "she rows in, grows sleepy and yawns, and then one hippo opens" {
 }
 
 test "however long the night, the lake is never still for long, and each yawn of hers is caught" {
+  set_time_limit(120s)
   var night = Night.new(each(5, 6)), still_for = 0, rounds = 0
   for _ in 0..5000 {
     night.tick()

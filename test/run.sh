@@ -2,6 +2,17 @@
 # Runs the built program, $PROGRAM, in an empty folder.
 set -eu
 
-"$PROGRAM" --width 100 > lake.ppm
-test "$(head -n 3 lake.ppm | tr '\n' ' ')" = "P6 100 60 255 "
-test "$(wc -c < lake.ppm)" -eq 18014
+# A whole night, printed, is the same as that night saved frame by frame.
+"$PROGRAM" --width 100 > night.ppm
+"$PROGRAM" --width 100 --out frames
+test "$(head -n 3 night.ppm | tr '\n' ' ')" = "P6 100 60 255 "
+test "$(wc -c < night.ppm)" -eq $((720 * 18014))
+cat frames/*.ppm | cmp - night.ppm
+
+# A full disk is reported.
+if [ -w /dev/full ]; then
+  code=0
+  "$PROGRAM" --width 100 > /dev/full 2> err || code=$?
+  test "$code" -eq 1
+  grep -q '^hippos: ' err
+fi

@@ -1,0 +1,28 @@
+import shading { Rgb, Vec2, rgb }
+
+const test_width = 480
+
+fn film_at(tick: Int) -> Film {
+  var film = Film.new(1)
+  for _ in 0..tick { film.advance() }
+  film
+}
+
+// The color at a place on the lake, in a frame of the whole lake.
+fn color_at(frame: [u8], place: Vec2) -> Rgb {
+  pixels = frame.last_items(test_width * 288 * 3)
+  at = ((place.y / 10).to_int_clamped() * test_width + (place.x / 10).to_int_clamped()) * 3
+  rgb(F32(pixels[at]), F32(pixels[at + 1]), F32(pixels[at + 2])) / 255
+}
+
+fn is_pink(color: Rgb) -> Bool { color.r > 0.7 and color.r > color.g + 0.1 }
+
+test "every open mouth shows pink, and no shut one does" {
+  film = film_at(each(0, 120, 400))
+  frame = film.frame(test_width)
+  for index, member in film.night.hippos {
+    palate = color_at(frame, film.looks[index].pose.to_lake(shading.vec2(32, 0)))
+    if member.is_open() { expect is_pink(palate) }
+    if not member.is_yawning() { expect not is_pink(palate) }
+  }
+}
