@@ -1,6 +1,6 @@
 // Painting in the lake's own units, and saving the result as a PPM picture. Colors are mixed as
 // they are shown, without gamma, which suits paint better than it would suit light.
-import shading { Rgb, Vec2, black, mix, saturate, vec2, white }
+import shading { Rgb, Vec2, black, mix, noise, saturate, vec2, white }
 import ./lake
 
 pub type Width = Int where 16 <= it <= 16_384  // The widest picture takes about 480 MB.
@@ -22,6 +22,7 @@ pub type Canvas {
   first_row: Int,
   rows: Int,
   pixels: List<Rgb>,
+  paper: List<F32>,
 }
 
 // Returns a binary PPM file of whatever `paint` puts on the canvas.
@@ -42,8 +43,10 @@ pub fn picture(width: Width, view: View, paint: pure fn(edit Canvas)) -> List<u8
       first_row: start / row_bytes,
       rows: band.size / row_bytes,
       pixels: List.filled(band.size / 3, black),
+      paper: [],
     }
 
+    canvas.lay_paper()
     paint(edit canvas)
     for index, color in canvas.pixels {
       band[index * 3] = to_byte(color.r)
@@ -55,10 +58,25 @@ pub fn picture(width: Width, view: View, paint: pure fn(edit Canvas)) -> List<u8
   file
 }
 
+// The paper belongs to the lake and not to the picture, so its grain stays put as the view moves.
+fn Canvas.lay_paper(edit self) {
+  for row in @first_row..@first_row + @rows {
+    for column in 0..@columns {
+      at = @pixel_center(column, row)
+      aslant = at.rotate(vec2(0.8, 0.6))  // This hides the noise's square grid.
+      @paper.push(noise(aslant / 70) * 0.5 + noise(at / 23) * 0.32 + noise(aslant / 7) * 0.18)
+    }
+  }
+}
+
+inline fn Canvas.pixel_center(self, column: Int, row: Int) -> Vec2 {
+  @corner + (vec2(F32(column), F32(row)) + 0.5) * @pixel_size
+}
+
 fn to_byte(level: F32) -> u8 { u8((level * 255 + 0.5).to_int_clamped(0, 255)) }
 
-// One pixel, as a brush sees it.
-pub data Dab { at: Vec2, size: F32, color: Rgb }
+// One pixel, as a brush sees it. `paper` is how thirsty the paper is there, from 0 to 1.
+pub data Dab { at: Vec2, size: F32, paper: F32, color: Rgb }
 
 // Covers the pixel if it's inside a shape, given its distance outside that shape's edge.
 pub inline fn Dab.fill(edit self, distance: F32, color: Rgb, opacity: F32 = 1) {
@@ -78,8 +96,8 @@ pub inline fn Canvas.paint(edit self, center: Vec2, radius: F32, brush: fn(edit 
   for row in low.y.to_int_clamped(@first_row, end_row)..high.y.to_int_clamped(@first_row, end_row) {
     for column in low.x.to_int_clamped(0, @columns)..high.x.to_int_clamped(0, @columns) {
       index = (row - @first_row) * @columns + column
-      at = @corner + (vec2(F32(column), F32(row)) + 0.5) * @pixel_size
-      var dab = Dab { at, size: @pixel_size, color: @pixels[index] }
+      at = @pixel_center(column, row)
+      var dab = Dab { at, size: @pixel_size, paper: @paper[index], color: @pixels[index] }
       brush(edit dab)
       @pixels[index] = dab.color
     }

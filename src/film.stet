@@ -1,13 +1,15 @@
 // Turns the night into frames. What's kept here is only for show, and never affects the night.
-import shading { direction, mix, rgb }
+import shading { direction, mix }
 import ./canvas { Canvas }
+import ./hippo { Hippo }
 import ./hippo_art { Pose }
 import ./night { Night }
+import ./washes
 
 // What a picture needs to know about a hippo, beyond what the night does.
-data Look { pose: Pose, afloat: F32 = 1 }
+data Look { pose: Pose, afloat: F32 = 1, yawned_at: Int? = none }
 
-pub type Film { night: Night, looks: List<Look> }
+pub type Film { night: Night, looks: List<Look>, tick: Int = 0 }
 
 pub fn Film.new(seed: Int) -> Film {
   night = Night.new(seed)
@@ -21,8 +23,10 @@ pub fn Film.new(seed: Int) -> Film {
 
 pub fn Film.advance(edit self) {
   @night.tick()
+  @tick += 1
   for index, member in @night.hippos {
     edit look = @looks[index]
+    if member.mood is :yawning(0) { look.yawned_at = @tick }
     is_dozing = member.yawns_left == 0 and not member.is_yawning()
     look.afloat = mix(look.afloat, if is_dozing { 0.5 } else { 1 }, 0.1)
   }
@@ -34,9 +38,31 @@ pub fn Film.frame(self, width: canvas.Width) -> List<u8> {
 }
 
 fn Film.paint(self, edit band: Canvas) {
-  band.paint_all((edit dab) => { dab.color = rgb(0.04, 0.07, 0.13) })
+  washes.paint_water(edit band)
+  for look in @looks {
+    if look.yawned_at is some(tick) {
+      washes.paint_bloom(edit band, look.pose.center, @tick - tick)
+    }
+  }
+
   for look in @looks { hippo_art.paint_body(edit band, look.pose, look.afloat) }
   for index, member in @night.hippos {
     hippo_art.paint_mouth(edit band, member, @looks[index].pose)
+  }
+
+  washes.paint_mist(edit band, @tick)
+  for index, member in @night.hippos { paint_shine(edit band, member, @looks[index].pose) }
+}
+
+// Clean teeth twinkle even in a shut mouth, which shows where she has been.
+fn paint_shine(edit band: Canvas, member: Hippo, pose: Pose) {
+  if member.seen_within() > hippo.plain_sight {
+    washes.paint_gleam(edit band, pose.center, F32(member.seen_within()))
+  }
+
+  for tooth, shine in member.teeth {
+    if shine == 0 { continue }
+    radius = hippo_art.polish(member, tooth) * mix(26, 48, hippo_art.gape(member.mood))
+    washes.paint_sparkle(edit band, hippo_art.tooth_place(member, pose, tooth), radius)
   }
 }

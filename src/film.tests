@@ -26,3 +26,17 @@ test "every open mouth shows pink, and no shut one does" {
     if not member.is_yawning() { expect not is_pink(palate) }
   }
 }
+
+test "a yawn's paint spreads, cools from rose to blue, and leaves no stain" {
+  center = canvas.whole_lake.center
+  frames = [2, 20, 26].map(age => canvas.picture(test_width, canvas.whole_lake, (edit band) => {
+    washes.paint_bloom(edit band, center, age)
+  }))
+
+  fresh = color_at(frames[0], center)
+  drying = color_at(frames[1], center)
+  expect fresh.r > fresh.b and drying.b > drying.r
+
+  stained = frames.map(frame => frame.last_items(test_width * 288 * 3).count(level => level > 0))
+  expect 0 < stained[0] < stained[1] and stained[2] == 0
+}

@@ -47,7 +47,8 @@ const tusks: [Vec2; hippo.tooth_count] = [
 ]
 
 pub fn tooth_place(subject: Hippo, pose: Pose, tooth: Tooth) -> Vec2 {
-  pose.to_lake(tusks[tooth] * gape(subject.mood))
+  in_snout = vec2(38, tusks[tooth].y / 2)
+  pose.to_lake(if subject.is_yawning() { tusks[tooth] * gape(subject.mood) } else { in_snout })
 }
 
 // `afloat` is 1 for a hippo that's awake, and falls as it sinks into a doze.
