@@ -1,5 +1,6 @@
 // Turns the night into frames. What's kept here is only for show, and never affects the night.
-import shading { direction, mix }
+import shading { Vec2, direction, mix, vec2 }
+import ./boat { Boat }
 import ./canvas { Canvas }
 import ./hippo { Hippo }
 import ./hippo_art { Pose }
@@ -9,7 +10,7 @@ import ./washes
 // What a picture needs to know about a hippo, beyond what the night does.
 data Look { pose: Pose, afloat: F32 = 1, yawned_at: Int? = none }
 
-pub type Film { night: Night, looks: List<Look>, tick: Int = 0 }
+pub type Film { night: Night, looks: List<Look>, boat: Boat, tick: Int = 0 }
 
 pub fn Film.new(seed: Int) -> Film {
   night = Night.new(seed)
@@ -18,14 +19,17 @@ pub fn Film.new(seed: Int) -> Film {
     Look { pose: Pose { center: canvas.place(night.hippos[index].at), facing } }
   })
 
-  Film { night, looks }
+  boat = Boat { pose: Pose { center: canvas.place(night.her.at), facing: vec2(1, 0) } }
+  Film { night, looks, boat }
 }
 
 pub fn Film.advance(edit self) {
   @night.tick()
   @tick += 1
+  @boat.follow(canvas.place(@night.her.at), canvas.place(@night.hippos[@night.her.patient].at))
   for index, member in @night.hippos {
     edit look = @looks[index]
+    look.pose.center = @boat.push_aside(look.pose.center.mix(canvas.place(member.at), 0.2))
     if member.mood is :yawning(0) { look.yawned_at = @tick }
     is_dozing = member.yawns_left == 0 and not member.is_yawning()
     look.afloat = mix(look.afloat, if is_dozing { 0.5 } else { 1 }, 0.1)
@@ -51,7 +55,15 @@ fn Film.paint(self, edit band: Canvas) {
   }
 
   washes.paint_mist(edit band, @tick)
+  @boat.paint(edit band, @night.her.task, @brush_place(), @tick)
+  @boat.paint_lantern_light(edit band, @night.her.task, @tick)
   for index, member in @night.hippos { paint_shine(edit band, member, @looks[index].pose) }
+}
+
+fn Film.brush_place(self) -> Vec2 {
+  her = @night.her
+  tooth = hippo_art.tooth_place(@night.hippos[her.patient], @looks[her.patient].pose, her.tooth)
+  @boat.brush_place(her.task, tooth)
 }
 
 // Clean teeth twinkle even in a shut mouth, which shows where she has been.

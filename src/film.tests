@@ -40,3 +40,31 @@ test "a yawn's paint spreads, cools from rose to blue, and leaves no stain" {
   stained = frames.map(frame => frame.last_items(test_width * 288 * 3).count(level => level > 0))
   expect 0 < stained[0] < stained[1] and stained[2] == 0
 }
+
+test "her brush is drawn in the mouth while she works, and never near one that's closing" {
+  var film = Film.new(each(1, 2)), strokes = 0
+  for _ in 0..720 {
+    film.advance()
+    brush = film.brush_place()
+    for index, member in film.night.hippos {
+      distance = (brush - film.looks[index].pose.center).length()
+      if index == film.night.her.patient {
+        is_brushing = film.night.her.task is :brushing(_)
+        expect (distance < 55 * hippo_art.gape(member.mood)) == is_brushing
+        if is_brushing { strokes += 1 }
+      } else if not member.is_open() and film.night.her.task is not :brushing(_) {
+        expect distance > 44  // That's as far as a shut snout, or a half-open mouth, extends.
+      }
+    }
+  }
+
+  expect strokes >= 40
+}
+
+test "her lantern is the brightest thing on a still lake" {
+  film = film_at(20)
+  frame = film.frame(test_width)
+  lantern = color_at(frame, film.boat.pose.to_lake(shading.vec2(-58, 0)))
+  expect lantern.r > 0.95
+  for look in film.looks { expect color_at(frame, look.pose.center).r < lantern.r }
+}
