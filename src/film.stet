@@ -1,6 +1,7 @@
 // Turns the night into frames. What's kept here is only for show, and never affects the night.
 import shading { Vec2, direction, mix, vec2 }
 import ./boat { Boat }
+import ./camera { Camera }
 import ./canvas { Canvas }
 import ./hippo { Hippo }
 import ./hippo_art { Pose }
@@ -10,9 +11,9 @@ import ./washes
 // What a picture needs to know about a hippo, beyond what the night does.
 data Look { pose: Pose, afloat: F32 = 1, yawned_at: Int? = none }
 
-pub type Film { night: Night, looks: List<Look>, boat: Boat, tick: Int = 0 }
+pub type Film { night: Night, looks: List<Look>, boat: Boat, camera: Camera, tick: Int = 0 }
 
-pub fn Film.new(seed: Int) -> Film {
+pub fn Film.new(seed: Int, style: camera.Style) -> Film {
   night = Night.new(seed)
   looks = List.filled_by(night.hippos.size, index => {
     facing = direction((shading.random(index) * 360).to_radians())
@@ -20,12 +21,13 @@ pub fn Film.new(seed: Int) -> Film {
   })
 
   boat = Boat { pose: Pose { center: canvas.place(night.her.at), facing: vec2(1, 0) } }
-  Film { night, looks, boat }
+  Film { night, looks, boat, camera: Camera.new(style, night) }
 }
 
 pub fn Film.advance(edit self) {
   @night.tick()
   @tick += 1
+  @camera.follow(@night)
   @boat.follow(canvas.place(@night.her.at), canvas.place(@night.hippos[@night.her.patient].at))
   for index, member in @night.hippos {
     edit look = @looks[index]
@@ -38,7 +40,7 @@ pub fn Film.advance(edit self) {
 
 // Returns the current frame as a PPM file.
 pub fn Film.frame(self, width: canvas.Width) -> List<u8> {
-  canvas.picture(width, canvas.whole_lake, (edit band) => @paint(edit band))
+  canvas.picture(width, @camera.view(), (edit band) => @paint(edit band))
 }
 
 fn Film.paint(self, edit band: Canvas) {

@@ -3,7 +3,7 @@ import shading { Rgb, Vec2, rgb }
 const test_width = 480
 
 fn film_at(tick: Int) -> Film {
-  var film = Film.new(1)
+  var film = Film.new(1, :wide)
   for _ in 0..tick { film.advance() }
   film
 }
@@ -42,7 +42,7 @@ test "a yawn's paint spreads, cools from rose to blue, and leaves no stain" {
 }
 
 test "her brush is drawn in the mouth while she works, and never near one that's closing" {
-  var film = Film.new(each(1, 2)), strokes = 0
+  var film = Film.new(each(1, 2), :wide), strokes = 0
   for _ in 0..720 {
     film.advance()
     brush = film.brush_place()

@@ -1,6 +1,7 @@
 // The command. Only this module reaches the outside world.
 import cli
 import io
+import ./camera
 import ./canvas
 import ./film { Film }
 
@@ -11,16 +12,18 @@ data Options {
   start: FrameNumber = 0,     // the number of the first frame to paint
   seed: Int = 1,              // choose another lake
   width: canvas.Width = 960,  // of each frame, in pixels
+  // wide shows the whole lake, close follows her, and story does both
+  camera: camera.Style = :story,
 } where frames <= Int.max_value() - start, "--start and --frames add up to too much"
 
 type FrameCount = Int where it >= 1
 type FrameNumber = Int where it >= 0
 
-Options is cli.Cli { out as "-o --out FOLDER" }
+Options is cli.Cli { out as "-o --out FOLDER", camera as "--camera" }
 
 fn make_film(options: Options) {
   if options.out is some(folder) { io.make_folders(folder.path()) }
-  var film = Film.new(options.seed)
+  var film = Film.new(options.seed, options.camera)
   for _ in 0..options.start { film.advance() }
   for number in options.start..options.start + options.frames {
     frame = film.frame(options.width)

@@ -21,13 +21,14 @@ test "frames are saved under their numbers, and are the same wherever the run st
   })
 }
 
-test "a number that's out of range is refused" with scenarios {
+test "a value that's out of range is refused" with scenarios {
   with_tool(() => {
     (option, value) = each(
       ("--width", "15"),
       ("--width", "16385"),
       ("--width", "wide"),
       ("--frames", "0"),
+      ("--camera", "sideways"),
       ("--start", "-1"),
       ("--start", "9223372036854775807"),
     )

@@ -1,0 +1,52 @@
+// What part of the lake each frame shows.
+import shading { Vec2, mix, saturate, smoothstep, vec2 }
+import ./canvas { View }
+import ./herd
+import ./lake
+import ./night { Night }
+
+pub type Style =
+  | story  // leans in as she grows sleepy, and draws back as her yawn spreads
+  | wide   // always shows the whole lake
+  | close  // always follows her
+
+const close_zoom: F32 = 4
+const pace: F32 = 1.0 / 30  // how much `closeness` changes in a tick
+const half_lake = vec2(F32(lake.width), F32(lake.height)) / 2
+
+// `closeness` runs from 0 for the whole lake to 1 for a close view of `focus`.
+pub type Camera { style: Style, focus: Vec2, closeness: F32 }
+
+pub fn Camera.new(style: Style, night: Night) -> Camera {
+  Camera {
+    style,
+    focus: canvas.place(night.her.at),
+    closeness: if style is :close { 1 } else { 0 },
+  }
+}
+
+pub fn Camera.follow(edit self, night: Night) {
+  @focus = @focus.mix(canvas.place(night.her.at), 0.25)
+  if @style is not :story { return }
+
+  is_leaning_in = herd.is_still(night.hippos) and night.her.task is not :rowing
+  @closeness = saturate(if is_leaning_in { @closeness + pace } else { @closeness - pace })
+
+  // No yawn may be out of sight, or the next would seem to come from nowhere.
+  while @closeness > 0 and not @shows_every_yawn(night) { @closeness = saturate(@closeness - pace) }
+}
+
+fn Camera.shows_every_yawn(self, night: Night) -> Bool {
+  view = @view()
+  night.hippos.all(member => {
+    offset = (canvas.place(member.at) - view.center).abs() * view.zoom
+    not member.is_yawning() or (offset.x < half_lake.x and offset.y < half_lake.y)
+  })
+}
+
+pub fn Camera.view(self) -> View {
+  margin = half_lake / close_zoom
+  close_center = @focus.max(margin).min(half_lake * 2 - margin)
+  eased = smoothstep(0, 1, @closeness)
+  View { center: half_lake.mix(close_center, eased), zoom: 1 / mix(1, 1 / close_zoom, eased) }
+}
