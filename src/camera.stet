@@ -11,7 +11,8 @@ pub type Style =
   | close  // always follows her
 
 const close_zoom: F32 = 4
-const pace: F32 = 1.0 / 30  // how much `closeness` changes in a tick
+const lean_in: F32 = 1.0 / 30  // how much `closeness` changes in a tick
+const draw_back: F32 = 1.0 / 48
 const half_lake = vec2(F32(lake.width), F32(lake.height)) / 2
 
 // `closeness` runs from 0 for the whole lake to 1 for a close view of `focus`.
@@ -30,10 +31,12 @@ pub fn Camera.follow(edit self, night: Night) {
   if @style is not :story { return }
 
   is_leaning_in = herd.is_still(night.hippos) and night.her.task is not :rowing
-  @closeness = saturate(if is_leaning_in { @closeness + pace } else { @closeness - pace })
+  @closeness = saturate(if is_leaning_in { @closeness + lean_in } else { @closeness - draw_back })
 
   // No yawn may be out of sight, or the next would seem to come from nowhere.
-  while @closeness > 0 and not @shows_every_yawn(night) { @closeness = saturate(@closeness - pace) }
+  while @closeness > 0 and not @shows_every_yawn(night) {
+    @closeness = saturate(@closeness - draw_back)
+  }
 }
 
 fn Camera.shows_every_yawn(self, night: Night) -> Bool {

@@ -10,7 +10,7 @@ const lip = rgb(0.42, 0.3, 0.4)
 const gums = rgb(1, 0.55, 0.63)
 const tongue = rgb(1, 0.68, 0.7)
 const throat = rgb(0.42, 0.03, 0.17)
-const dull_tooth = rgb(0.74, 0.6, 0.36)
+const dull_tooth = rgb(0.87, 0.76, 0.52)
 const clean_tooth = rgb(1, 1, 0.98)
 const moonward = vec2(-0.6, -0.8)
 
@@ -40,15 +40,19 @@ pub table gape(mood: hippo.Mood) -> F32 {
 
 // The root of each tusk in a wide open mouth, in the order that she cleans them.
 const tusks: [Vec2; hippo.tooth_count] = [
-  vec2(-37, -21),
-  vec2(-37, 21),
-  vec2(36, 25),
-  vec2(36, -25),
+  vec2(-24, -23),
+  vec2(-24, 23),
+  vec2(28, 27),
+  vec2(28, -27),
 ]
 
+// A mouth opens from the snout, and grows until it hides the whole hippo.
+fn mouth_pose(subject: Hippo, pose: Pose) -> Pose {
+  Pose { ..pose, center: pose.to_lake(vec2(28 * (1 - gape(subject.mood)), 0)) }
+}
+
 pub fn tooth_place(subject: Hippo, pose: Pose, tooth: Tooth) -> Vec2 {
-  in_snout = vec2(38, tusks[tooth].y / 2)
-  pose.to_lake(if subject.is_yawning() { tusks[tooth] * gape(subject.mood) } else { in_snout })
+  mouth_pose(subject, pose).to_lake(tusks[tooth] * max(gape(subject.mood), 0.25))
 }
 
 // `afloat` is 1 for a hippo that's awake, and falls as it sinks into a doze.
@@ -73,13 +77,15 @@ pub fn paint_mouth(edit band: Canvas, subject: Hippo, pose: Pose) {
   size = gape(subject.mood)
   if size == 0 { return }
 
-  band.paint(pose.center, 66 * size, (edit dab) => {
-    own = pose.to_own(dab.at) / size
+  mouth = mouth_pose(subject, pose)
+  band.paint(mouth.center, 66 * size, (edit dab) => {
+    own = mouth.to_own(dab.at) / size
     jaws = min(oval(own, vec2(25, 0), vec2(31, 40)), oval(own, vec2(-22, 0), vec2(35, 35)))
     dab.fill((jaws - 4) * size, lip, 0.85)
     dab.fill(jaws * size, flesh(own))
     for tooth, root in tusks {
-      tusk = stroke(own, root, root * vec2(1.22, 1.2), 5.5, 2)
+      tusk = stroke(own, root, root * vec2(1.75, 0.8), 6, 1.5)
+      dab.fill((tusk - 1.8) * size, throat, 0.75)
       dab.fill(tusk * size, dull_tooth.mix(clean_tooth, polish(subject, tooth)))
     }
   })

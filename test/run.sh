@@ -16,3 +16,6 @@ if [ -w /dev/full ]; then
   test "$code" -eq 1
   grep -q '^hippos: ' err
 fi
+
+# The widest frame is whole.
+test "$("$PROGRAM" --width 16384 --start 350 --frames 1 | wc -c)" -eq $((18 + 16384 * 9830 * 3))
