@@ -15,3 +15,12 @@
 5. The lake always falls still in the end. Then, and only then, she starts it again with a yawn.
 6. Waves circle where she has worked. Without her work there are only rings.
 7. The same options always give the same frames, and each is a whole PPM picture.
+
+## Other rules
+- Her yawn is caught only by her patient, so every round begins with one mouth.
+- She waits 30 ticks beside her patient on a still lake before she yawns.
+- A dull yawn is caught sooner by nearer hippos. It can't be caught in its first four ticks.
+- The drifting mist is only paint, and so is the way that hippos make room for her boat. Neither
+  changes who sees whom.
+- The `close` camera may crop out the yawn that a hippo caught. The other two never do.
+- Frames are never printed to a terminal. The command asks for `--out` or a pipe, and exits with 2.
