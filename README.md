@@ -27,7 +27,7 @@ With it, frames of the same number that are already in the folder are replaced.
 It exits with 2 for a wrong option, and with 1 if a frame can't be written.
 
 In the default night she first yawns near frame 55, and one ring crosses the lake. Her second yawn,
-near 230, grows into spirals by 350. The hippos have dozed off by 660, and she begins again.
+near 220, grows into spirals by 350. The hippos have dozed off by 660, and she begins again.
 
 ## How the night works
 A tick is one frame, and a length is the closest that two hippos lie.

@@ -15,6 +15,8 @@ fn color_at(frame: [u8], place: Vec2) -> Rgb {
   rgb(F32(pixels[at]), F32(pixels[at + 1]), F32(pixels[at + 2])) / 255
 }
 
+fn is_open(member: Hippo) -> Bool { member.mood is :yawning(3..=13) }
+
 fn is_pink(color: Rgb) -> Bool { color.r > 0.7 and color.r > color.g + 0.1 }
 
 test "every open mouth shows pink, and no shut one does" {
@@ -22,7 +24,7 @@ test "every open mouth shows pink, and no shut one does" {
   frame = film.frame(test_width)
   for index, member in film.night.hippos {
     palate = color_at(frame, film.looks[index].pose.to_lake(shading.vec2(32, 0)))
-    if member.is_open() { expect is_pink(palate) }
+    if is_open(member) { expect is_pink(palate) }
     if not member.is_yawning() { expect not is_pink(palate) }
   }
 }
@@ -52,7 +54,7 @@ test "her brush is drawn in the mouth while she works, and never near one that's
         is_brushing = film.night.her.task is :brushing(_)
         expect (distance < 55 * hippo_art.gape(member.mood)) == is_brushing
         if is_brushing { strokes += 1 }
-      } else if not member.is_open() and film.night.her.task is not :brushing(_) {
+      } else if not is_open(member) and film.night.her.task is not :brushing(_) {
         expect distance > 44  // That's as far as a shut snout, or a half-open mouth, extends.
       }
     }

@@ -30,8 +30,6 @@ pub type Glimpse = nothing | yawn | gleam
 
 pub fn Hippo.is_yawning(self) -> Bool { @mood is :yawning(_) }
 
-pub fn Hippo.is_open(self) -> Bool { @mood is :yawning(age) and open_from <= age <= open_until }
-
 pub fn Hippo.is_ready(self) -> Bool { @mood is :calm and @yawns_left > 0 }
 
 pub fn Hippo.shine(self) -> Int { @teeth[0] + @teeth[1] + @teeth[2] + @teeth[3] }
