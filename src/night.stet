@@ -14,7 +14,12 @@ pub type Night { pub readonly hippos: List<Hippo>, pub readonly her: Hygienist }
   // Her arm is only ever in an open mouth, which will still be open when she has taken it out.
   claim if @her.task is :brushing(left) { rules.stays_open(@hippos[@her.patient], left) }
   // She grows sleepy, and begins to yawn, only when the whole lake is still.
-  claim if @her.task is :drowsing(_) | :yawning(0) { rules.nobody_yawns(@hippos) }
+  claim if @her.task is :drowsing(_) | :yawning(0..=8) { rules.nobody_yawns(@hippos) }
+  claim every member in @hippos { rules.will_be_ready(member, @her) }
+  // By the end of her yawn, her patient has caught it.
+  claim if @her.task is :yawning(age) and age > 8 {
+    @hippos[@her.patient].mood is :yawning(caught) and caught == age - 9
+  }
 
 pub fn Night.new(seed: Int) -> Night {
   var rng = random.new(seed)
@@ -37,6 +42,13 @@ pub fn Night.tick(edit self) {
     if member.mood is :yawning(0) {
       rules.sees_her_yawn(member.at, her)
         or any other in before { rules.sees_yawn(member.at, other) }
+    }
+  }
+
+  // Her yawn is always caught, and by her patient alone. Nothing else disturbs a still lake.
+  claim if rules.nobody_yawns(before) {
+    every index, member in @hippos {
+      (member.mood is :yawning(_)) == (her.task == :yawning(8) and index == her.patient)
     }
   }
 

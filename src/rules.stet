@@ -30,7 +30,7 @@ pub spec fn sees_widest_yawn(spot: Spot, yawner: Hippo) -> Bool {
 }
 
 pub spec fn sees_her_yawn(spot: Spot, her: Hygienist) -> Bool {
-  her.task is :yawning(_) and is_near(her.at, spot, 100)
+  her.task == :yawning(8) and is_near(her.at, spot, 100)
 }
 
 // A yawn begins only in a calm hippo, and runs its course. Ten ticks of rest come next, and a rest
@@ -42,6 +42,16 @@ pub spec fn keeps_its_rest(before: Hippo, after: Hippo) -> Bool {
     :yawning(age) => after.mood is :yawning(later) and later == age + 1
     :resting(1) => after.mood is :calm | :resting(_)
     :resting(left) => after.mood is :resting(later) and later >= left - 1
+  }
+}
+
+// She drowses for longer than a rest lasts, so the whole herd is rested and awake when she yawns.
+pub spec fn will_be_ready(member: Hippo, her: Hygienist) -> Bool {
+  match her.task {
+    :drowsing(ticks) => (ticks == 1 or member.yawns_left == 10)
+      and (member.mood is :calm or (member.mood is :resting(left) and ticks + left <= 11))
+    :yawning(0..=8) => member.mood is :calm and member.yawns_left == 10
+    else => true
   }
 }
 
