@@ -1,7 +1,10 @@
 // The hygienist: whom she treats, when she dares to reach in, and what she does when all is still.
+part proofs/hygienist
+
 import ./herd
 import ./hippo { Hippo, Tooth }
 import ./lake { Spot }
+import ./rules
 
 pub const arm_length = 100
 pub const strokes_per_tooth = 3
@@ -94,8 +97,15 @@ fn sleepier(task: Task) -> Task {
 }
 
 fn row(from: Spot, goal: Spot) -> Spot {
+  proved require not rules.is_near(from, goal, 100)
+
+  // Each stroke either brings her within reach, or a good way nearer.
+  claim rules.is_near(result, goal, 100)
+    or rules.dogleg(result, goal) <= rules.dogleg(from, goal) - 47
+
   distance = from.distance(goal)
   stroke = min(rowing_speed, distance - mooring_distance)
+  proof stroke_gains(goal.x - from.x, goal.y - from.y, distance, stroke)
   Spot {
     x: from.x + (goal.x - from.x) * stroke / distance,
     y: from.y + (goal.y - from.y) * stroke / distance,

@@ -31,6 +31,8 @@ pub fn Night.new(seed: Int) -> Night {
 pub fn Night.tick(edit self) {
   spec before = old @hippos
   spec her = old @her
+  claim never panics
+  claim terminates
   claim @hippos.size == before.size
   claim every index, member in @hippos { member.at == before[index].at }
 
@@ -78,6 +80,11 @@ pub fn Night.tick(edit self) {
   // The lake always falls still, since until it does, this count falls and it can't go below 0.
   claim rules.nobody_yawns(before)
     or 0 <= rules.all_yawning_left(@hippos) < rules.all_yawning_left(before)
+
+  // And she always starts it again, since until she does, this other count falls.
+  claim if rules.nobody_yawns(before) and rules.nobody_yawns(@hippos) {
+    0 < rules.stillness_left(@her, @hippos) < rules.stillness_left(her, before)
+  }
 
   prompted = if @her.task == :yawning(hygienist.widest_yawn) { some(@her.patient) } else { none }
   @hippos = herd.next(@hippos, prompted)

@@ -55,6 +55,22 @@ pub spec fn will_be_ready(member: Hippo, her: Hygienist) -> Bool {
   }
 }
 
+// The way from one spot to another, going first across the lake and then down it.
+pub spec fn dogleg(a: Spot, b: Spot) -> Int { (a.x - b.x).abs() + (a.y - b.y).abs() }
+
+// An upper bound on how many more ticks a still lake can stay still. She rows to her patient,
+// drowses for 30 ticks, and takes nine more to pass on her yawn.
+pub spec fn stillness_left(her: Hygienist, hippos: [Hippo]) -> Int {
+  require her.patient < hippos.size
+
+  patient = hippos[her.patient].at
+  match her.task {
+    :yawning(age) => 9 - age
+    :drowsing(ticks) => 40 - ticks
+    else => if is_near(her.at, patient, 100) { 40 } else { 41 + dogleg(her.at, patient) / 47 }
+  }
+}
+
 // An upper bound on how many more ticks this hippo can spend yawning before the lake is still.
 pub spec fn yawning_left(member: Hippo) -> Int {
   claim result >= 0

@@ -1,0 +1,8 @@
+test "the default night's first hippo opens at frame 61, and a second round follows the first" {
+  var night = Night.new(1)
+  expect wait_for_her_yawn(edit night) == 61
+  wait_for_stillness(edit night)
+
+  // She's already beside a patient, so she drowses for 30 ticks and yawns for nine.
+  expect wait_for_her_yawn(edit night) == 39
+}
