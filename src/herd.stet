@@ -22,6 +22,26 @@ pub fn next(herd: [Hippo], prompted: Size?) -> List<Hippo> {
     }
   }
 
+  // In plain sight, a yawn is caught by its eighth tick, even if its teeth are dull.
+  claim every index, member in herd {
+    if member.is_ready() {
+      every other in herd {
+        if other.mood == :yawning(7) and rules.is_near(member.at, other.at, 175) {
+          result[index].mood is :yawning(0)
+        }
+      }
+    }
+  }
+
+  // Only a gleam from beyond plain sight can draw out a rest.
+  claim every index, member in herd {
+    if member.mood is :resting(left) and result[index].mood is :resting(later) and later >= left {
+      any other in herd {
+        rules.sees_yawn(member.at, other) and not rules.is_near(member.at, other.at, 175)
+      }
+    }
+  }
+
   is_lake_still = is_still(herd)
   yawners = herd.filter(other => other.seen_within() > 0)
   List.filled_by(herd.size, index => {
@@ -33,6 +53,10 @@ pub fn next(herd: [Hippo], prompted: Size?) -> List<Hippo> {
 fn glimpse_from(spot: Spot, yawners: [Hippo]) -> Glimpse {
   claim (result is not :nothing)
     == any yawner in yawners { spot.is_within(yawner.seen_within(), yawner.at) }
+  claim (result is :gleam) == any yawner in yawners {
+    spot.is_within(yawner.seen_within(), yawner.at)
+      and not spot.is_within(hippo.plain_sight, yawner.at)
+  }
 
   var glimpse = Glimpse.nothing
   for yawner in yawners {

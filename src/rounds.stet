@@ -1,6 +1,9 @@
 // What the claims about a single tick add up to over a whole round. The command never calls these
 // functions. They're here for their claims, which cover every night, however far along it is.
+part proofs/rounds
+
 import ./herd
+import ./hippo { Hippo }
 import ./night { Night }
 import ./rules
 
@@ -40,4 +43,47 @@ pub fn wait_for_her_yawn(edit night: Night) -> Int {
     ticks += 1
     if not herd.is_still(night.hippos) { return ticks }
   }
+}
+
+// Without her work there are only rings. Plays a round among dull teeth, with nobody to clean them,
+// and returns how many times each hippo yawned.
+pub fn yawns_without_her(start: [Hippo], first: Size) -> List<Int> {
+  require first < start.size
+  require every member in start { member == Hippo { at: member.at } }
+  claim never panics
+  claim terminates
+  claim result.size == start.size and result[first] == 1
+
+  // A wave that circled would come back to a hippo, and this one never does.
+  claim every count in result { count == 0 or count == 1 }
+
+  // Nor does the ring ever break, since it leaves out nobody who's in sight of it.
+  claim every a, one in start {
+    every b, other in start {
+      if rules.is_near(one.at, other.at, 175) { result[a] == result[b] }
+    }
+  }
+
+  var hippos = herd.next(start, first)
+  var counts = List.filled_by(start.size, index => yawns_begun(hippos[index]))
+  while not herd.is_still(hippos) {
+    invariant hippos.size == start.size and counts.size == start.size and counts[first] == 1
+    invariant is_ring(hippos)
+    invariant every count in counts { 0 <= count <= 1 }
+    invariant every index, member in hippos {
+      member.at == start[index].at and counts[index] == 10 - member.yawns_left
+    }
+
+    decreases rules.all_yawning_left(hippos)
+
+    proof ring_spreads(hippos)
+    hippos = herd.next(hippos, none)
+    counts = List.filled_by(start.size, index => counts[index] + yawns_begun(hippos[index]))
+  }
+
+  counts
+}
+
+fn yawns_begun(member: Hippo) -> Int {
+  if member.mood is :yawning(0) { 1 } else { 0 }
 }
