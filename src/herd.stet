@@ -44,6 +44,12 @@ pub fn next(herd: [Hippo], prompted: Size?) -> List<Hippo> {
 
   is_lake_still = is_still(herd)
   yawners = herd.filter(other => other.seen_within() > 0)
+
+  // Nobody who could pass on a yawn is left out.
+  prove every other in herd {
+    if other.mood is :yawning(4..=13) { yawners.has(other) }
+  }
+
   List.filled_by(herd.size, index => {
     glimpse: Glimpse = if prompted == index { :yawn } else { glimpse_from(herd[index].at, yawners) }
     herd[index].next(glimpse, is_lake_still)
@@ -51,11 +57,23 @@ pub fn next(herd: [Hippo], prompted: Size?) -> List<Hippo> {
 }
 
 fn glimpse_from(spot: Spot, yawners: [Hippo]) -> Glimpse {
+  proved require every yawner in yawners { yawner.seen_within() > 0 }
   claim (result is not :nothing)
     == any yawner in yawners { spot.is_within(yawner.seen_within(), yawner.at) }
   claim (result is :gleam) == any yawner in yawners {
     spot.is_within(yawner.seen_within(), yawner.at)
       and not spot.is_within(hippo.plain_sight, yawner.at)
+  }
+
+  // The same in the rules' terms, which is what the claims of `next` need.
+  claim if result is not :nothing {
+    any yawner in yawners { rules.sees_yawn(spot, yawner) }
+  }
+
+  claim if result is :gleam {
+    any yawner in yawners {
+      rules.sees_yawn(spot, yawner) and not rules.is_near(spot, yawner.at, 175)
+    }
   }
 
   var glimpse = Glimpse.nothing

@@ -22,6 +22,9 @@ pub type Night { pub readonly hippos: List<Hippo>, pub readonly her: Hygienist }
   }
 
 pub fn Night.new(seed: Int) -> Night {
+  // No yawn or shine is there from the start, where a tick's claims couldn't account for it.
+  claim every member in result.hippos { member.mood is :calm and member.teeth == [0; 4] }
+
   var rng = random.new(seed)
   hippos = lake.scatter(edit rng).map(at => Hippo { at })
   her = Hygienist { at: launch, patient: hygienist.choose_patient(launch, hippos) }
@@ -65,6 +68,17 @@ pub fn Night.tick(edit self) {
   }
 
   claim every index, member in @hippos { rules.keeps_its_rest(before[index], member) }
+
+  // A tooth takes three strokes, during which she keeps to it and her boat stays put.
+  claim every left in 1..3 {
+    (@her.task == :brushing(left)) == (her.task == :brushing(left + 1))
+      and if @her.task == :brushing(left) { @her == Hygienist { ..her, task: @her.task } }
+  }
+
+  // She never passes up an open mouth beside her, if there's time for a tooth.
+  claim if her.task is :waiting and rules.stays_open(@hippos[her.patient], 3) {
+    @her.task == :brushing(3)
+  }
 
   // Every tooth dulls a little, apart from one that she has just finished.
   claim every index, member in @hippos {

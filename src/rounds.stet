@@ -78,10 +78,19 @@ pub fn yawns_without_her(start: [Hippo], first: Size) -> List<Int> {
 
     proof ring_spreads(hippos)
     hippos = herd.next(hippos, none)
-    counts = List.filled_by(start.size, index => counts[index] + yawns_begun(hippos[index]))
+    counts = add_new_yawns(counts, hippos)
   }
 
   counts
+}
+
+fn add_new_yawns(counts: [Int], hippos: [Hippo]) -> List<Int> {
+  proved require counts.size == hippos.size and every count in counts { 0 <= count <= 1 }
+  claim never panics
+  claim result.size == counts.size
+  claim every index, count in counts { result[index] == count + yawns_begun(hippos[index]) }
+
+  List.filled_by(counts.size, index => counts[index] + yawns_begun(hippos[index]))
 }
 
 fn yawns_begun(member: Hippo) -> Int {

@@ -21,8 +21,9 @@ pub spec fn sight_of(yawner: Hippo) -> Int {
   175 + (yawner.teeth[0] + yawner.teeth[1] + yawner.teeth[2] + yawner.teeth[3]) / 4
 }
 
+// A yawn can't be caught in its first four ticks, or once the mouth is closing.
 pub spec fn sees_yawn(spot: Spot, yawner: Hippo) -> Bool {
-  stays_open(yawner, 0) and is_near(spot, yawner.at, sight_of(yawner))
+  yawner.mood is :yawning(4..=13) and is_near(spot, yawner.at, sight_of(yawner))
 }
 
 pub spec fn sees_widest_yawn(spot: Spot, yawner: Hippo) -> Bool {

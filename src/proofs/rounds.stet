@@ -27,7 +27,8 @@ proof fn ring_spreads(before: [Hippo]) {
   require before.size <= 1 << 48 and is_ring(before) and not rules.nobody_yawns(before)
 
   spec after = herd.next(before, none)
-  claim is_ring(after)
+  claim after.size == before.size and is_ring(after)
+  claim every index, member in before { after[index].at == member.at }
   claim 0 <= rules.all_yawning_left(after) < rules.all_yawning_left(before)
   claim every index, member in before {
     after[index].yawns_left + yawns_begun(after[index]) == member.yawns_left
