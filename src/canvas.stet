@@ -18,15 +18,25 @@ pub fn place(spot: lake.Spot) -> Vec2 { vec2(F32(spot.x), F32(spot.y)) }
 pub type Canvas {
   corner: Vec2,  // the top left of the picture, on the lake
   pixel_size: F32,
-  columns: Int,
-  first_row: Int,
-  rows: Int,
+  columns: Width,
+  first_row: Size,
+  rows: Size,
   pixels: List<Rgb>,
   paper: List<F32>,
+}
+  claim @pixels.size == @rows * @columns and @paper.size == @pixels.size
+
+// A header, and then three bytes for each pixel of a picture that's three fifths as high as wide.
+pub spec fn is_whole_ppm(file: [u8], width: Width) -> Bool {
+  height = width * 3 / 5
+  header = "P6\n{width} {height}\n255\n"
+  file.starts_with(header) and file.size == header.size + width * height * 3
 }
 
 // Returns a binary PPM file of whatever `paint` puts on the canvas.
 pub fn picture(width: Width, view: View, paint: pure fn(edit Canvas)) -> List<u8> {
+  claim is_whole_ppm(result, width)
+
   height = width * lake.height / lake.width
   pixel_size = F32(lake.width) / view.zoom / F32(width)
   corner = view.center - vec2(F32(width), F32(height)) * (pixel_size / 2)
@@ -36,14 +46,15 @@ pub fn picture(width: Width, view: View, paint: pure fn(edit Canvas)) -> List<u8
   header_size = file.size
   file.grow_by(height * row_bytes, 0)
   file[header_size..].parallel_chunks(band_rows * row_bytes, (start, edit band) => {
+    rows = band.size / row_bytes
     var canvas = Canvas {
       corner,
       pixel_size,
       columns: width,
       first_row: start / row_bytes,
-      rows: band.size / row_bytes,
-      pixels: List.filled(band.size / 3, black),
-      paper: [],
+      rows,
+      pixels: List.filled(rows * width, black),
+      paper: List.filled(rows * width, F32(0)),
     }
 
     canvas.lay_paper()
@@ -64,7 +75,8 @@ fn Canvas.lay_paper(edit self) {
     for column in 0..@columns {
       at = @pixel_center(column, row)
       aslant = at.rotate(vec2(0.8, 0.6))  // This hides the noise's square grid.
-      @paper.push(noise(aslant / 70) * 0.5 + noise(at / 23) * 0.32 + noise(aslant / 7) * 0.18)
+      thirst = noise(aslant / 70) * 0.5 + noise(at / 23) * 0.32 + noise(aslant / 7) * 0.18
+      @paper[(row - @first_row) * @columns + column] = thirst
     }
   }
 }

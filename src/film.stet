@@ -1,4 +1,5 @@
 // Turns the night into frames. What's kept here is only for show, and never affects the night.
+// A film may use no clock, chance or file, so the same options always give the same frames.
 import shading { Vec2, direction, mix, vec2 }
 import ./boat { Boat }
 import ./camera { Camera }
@@ -9,11 +10,12 @@ import ./night { Night }
 import ./washes
 
 // What a picture needs to know about a hippo, beyond what the night does.
-data Look { pose: Pose, afloat: F32 = 1, yawned_at: Int? = none }
+data Look { pose: Pose, afloat: F32 = 1, yawned_at: Size? = none }
 
-pub type Film { night: Night, looks: List<Look>, boat: Boat, camera: Camera, tick: Int = 0 }
+pub type Film { night: Night, looks: List<Look>, boat: Boat, camera: Camera, tick: Size = 0 }
+  claim @looks.size == @night.hippos.size
 
-pub fn Film.new(seed: Int, style: camera.Style) -> Film {
+pub fn Film.new(seed: Int, style: camera.Style) -> Film uses nothing {
   night = Night.new(seed)
   looks = List.filled_by(night.hippos.size, index => {
     facing = direction((shading.random(index) * 360).to_radians())
@@ -24,7 +26,7 @@ pub fn Film.new(seed: Int, style: camera.Style) -> Film {
   Film { night, looks, boat, camera: Camera.new(style, night) }
 }
 
-pub fn Film.advance(edit self) {
+pub fn Film.advance(edit self) uses nothing {
   @night.tick()
   @tick += 1
   @camera.follow(@night)
@@ -39,7 +41,9 @@ pub fn Film.advance(edit self) {
 }
 
 // Returns the current frame as a PPM file.
-pub fn Film.frame(self, width: canvas.Width) -> List<u8> {
+pub fn Film.frame(self, width: canvas.Width) -> List<u8> uses nothing {
+  claim canvas.is_whole_ppm(result, width)
+
   canvas.picture(width, @camera.view(), (edit band) => @paint(edit band))
 }
 

@@ -1,4 +1,6 @@
 // The command. Only this module reaches the outside world.
+must only panic explicitly
+
 import cli
 import io
 import ./camera
