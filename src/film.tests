@@ -1,4 +1,6 @@
-import shading { Rgb, Vec2, rgb }
+import shading { Rgb, Vec2 }
+import ./canvas { View }
+import ./viewer { Picture, is_pink }
 
 const test_width = 480
 
@@ -8,22 +10,22 @@ fn film_at(tick: Int) -> Film {
   film
 }
 
-// The color at a place on the lake, in a frame of the whole lake.
-fn color_at(frame: [u8], place: Vec2) -> Rgb {
-  pixels = frame.last_items(test_width * 288 * 3)
-  at = ((place.y / 10).to_int_clamped() * test_width + (place.x / 10).to_int_clamped()) * 3
-  rgb(F32(pixels[at]), F32(pixels[at + 1]), F32(pixels[at + 2])) / 255
+// The current frame, as the command would save it.
+fn Film.picture(self) -> Picture { viewer.open(@frame(test_width), @camera.view()) }
+
+// A small picture of the same scene, which is `span` across.
+fn Film.close_up(self, center: Vec2, span: F32, width: canvas.Width) -> Picture {
+  view = View { center, zoom: 4800 / span }
+  viewer.open(canvas.picture(width, view, (edit band) => @paint(edit band)), view)
 }
 
 fn is_open(member: Hippo) -> Bool { member.mood is :yawning(3..=13) }
 
-fn is_pink(color: Rgb) -> Bool { color.r > 0.7 and color.r > color.g + 0.1 }
-
 test "every open mouth shows pink, and no shut one does" {
   film = film_at(each(0, 120, 400))
-  frame = film.frame(test_width)
+  picture = film.picture()
   for index, member in film.night.hippos {
-    palate = color_at(frame, film.looks[index].pose.to_lake(shading.vec2(32, 0)))
+    palate = picture.color_at(film.looks[index].pose.to_lake(shading.vec2(32, 0)))
     if is_open(member) { expect is_pink(palate) }
     if not member.is_yawning() { expect not is_pink(palate) }
   }
@@ -35,8 +37,8 @@ test "a yawn's paint spreads, cools from rose to blue, and leaves no stain" {
     washes.paint_bloom(edit band, center, age)
   }))
 
-  fresh = color_at(frames[0], center)
-  drying = color_at(frames[1], center)
+  fresh = viewer.open(frames[0], canvas.whole_lake).color_at(center)
+  drying = viewer.open(frames[1], canvas.whole_lake).color_at(center)
   expect fresh.r > fresh.b and drying.b > drying.r
 
   stained = frames.map(frame => frame.last_items(test_width * 288 * 3).count(level => level > 0))
@@ -63,10 +65,70 @@ test "her brush is drawn in the mouth while she works, and never near one that's
   expect strokes >= 40
 }
 
+// Her green sleeve and the brush's blue handle are the only cool, bright things on the lake.
+fn is_her_arm(color: Rgb) -> Bool { color.b > 0.7 and color.g > color.r + 0.08 }
+
+test "in the picture, her arm reaches the tooth while she works, and is otherwise in the boat" {
+  set_time_limit(120s)
+  var film = Film.new(each(1, 2), :wide), strokes = 0, escapes = 0
+  for _ in 0..720 {
+    film.advance()
+    her = film.night.her
+    seat = canvas.place(her.at)
+    patient = film.night.hippos[her.patient]
+    pose = film.looks[her.patient].pose
+    center = if her.task is :rowing { seat } else { seat.mix(pose.center, 0.6) }
+
+    // The brush's handle is thin, so it takes small pixels to follow it.
+    picture = film.close_up(center, 320, if her.task is :brushing(_) { 240 } else { 80 })
+    arm = picture.places_of(is_her_arm)
+    tip = arm.max_by(place => (place - seat).length()) else panic("she isn't in the picture")
+    if her.task is :brushing(_) {
+      expect (tip - hippo_art.tooth_place(patient, pose, her.tooth)).length() < 15
+      strokes += 1
+    } else {
+      expect (tip - seat).length() < 28
+      if her.task is :waiting and patient.mood is :yawning(14) { escapes += 1 }
+    }
+  }
+
+  expect strokes >= 40 and escapes >= 2
+}
+
+// Her own mouth is a deeper red than her skin, her hair or the planks.
+fn Film.her_gape(self, picture: Picture) -> Int {
+  seat = canvas.place(@night.her.at)
+  picture
+    .places_of(color => color.r > color.g + 0.3 and color.b > color.g - 0.1)
+    .count(place => (place - seat).length() < 12)
+}
+
+test "her mouth opens and closes as she yawns, and at no other time" {
+  var film = Film.new(1, :wide), gapes = List<Int>()
+  for _ in 0..80 {
+    film.advance()
+    gape = film.her_gape(film.close_up(canvas.place(film.night.her.at), 50, 50))
+    if film.night.her.task is :yawning(_) { gapes.push(gape) } else { expect gape == 0 }
+  }
+
+  expect gapes.size == 12 and gapes.all(gape => gape > 0)
+  expect gapes[..6].is_sorted() and gapes[6..].reversed().is_sorted()
+  expect gapes[8] > 4 * gapes[0]  // It's still wide when her patient catches it.
+}
+
+test "the story shows her yawn, just before each round's first hippo opens" {
+  var film = Film.new(1, :story)
+  for _ in 0..2 {
+    film.advance()
+    while film.night.her.task != :yawning(8) { film.advance() }
+    expect film.her_gape(film.picture()) >= 10
+  }
+}
+
 test "her lantern is the brightest thing on a still lake" {
   film = film_at(20)
-  frame = film.frame(test_width)
-  lantern = color_at(frame, film.boat.pose.to_lake(shading.vec2(-58, 0)))
+  picture = film.picture()
+  lantern = picture.color_at(film.boat.pose.to_lake(shading.vec2(-58, 0)))
   expect lantern.r > 0.95
-  for look in film.looks { expect color_at(frame, look.pose.center).r < lantern.r }
+  for look in film.looks { expect picture.color_at(look.pose.center).r < lantern.r }
 }

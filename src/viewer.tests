@@ -1,0 +1,49 @@
+// Looks at a frame as a viewer would, by its pixels alone.
+import shading { Rgb, Vec2, direction, rgb, vec2 }
+import ./canvas { View }
+
+// `view` is the part of the lake that the test takes the picture to show.
+pub data Picture { width: Int, height: Int, pixels: List<u8>, view: View }
+
+pub fn open(file: [u8], view: View) -> Picture {
+  size = file.split('\n').get(1) else panic("there's no header")
+  [some(width), some(height)] = size.words().map(word => word.to_int()) else panic("a bad size")
+  Picture { width, height, pixels: copy file.last_items(width * height * 3), view }
+}
+
+// How far across the lake a pixel reaches.
+pub fn Picture.pixel_size(self) -> F32 { 4800 / @view.zoom / F32(@width) }
+
+fn Picture.middle(self) -> Vec2 { vec2(F32(@width), F32(@height)) / 2 }
+
+fn Picture.pixel(self, column: Int, row: Int) -> Rgb {
+  require 0 <= column < @width and 0 <= row < @height
+
+  at = (row * @width + column) * 3
+  rgb(F32(@pixels[at]), F32(@pixels[at + 1]), F32(@pixels[at + 2])) / 255
+}
+
+pub fn Picture.color_at(self, place: Vec2) -> Rgb {
+  at = (place - @view.center) / @pixel_size() + @middle()
+  @pixel(at.x.floor().to_int_clamped(), at.y.floor().to_int_clamped())
+}
+
+// The places on the lake of all the pixels that have some kind of color.
+pub fn Picture.places_of(self, is_wanted: fn(Rgb) -> Bool) -> List<Vec2> {
+  var places = List<Vec2>()
+  for row in 0..@height {
+    for column in 0..@width {
+      if not is_wanted(@pixel(column, row)) { continue }
+      places.push(@view.center + (vec2(F32(column), F32(row)) + 0.5 - @middle()) * @pixel_size())
+    }
+  }
+
+  places
+}
+
+// Twenty-four places, evenly spaced around a circle.
+pub fn circle(center: Vec2, radius: F32) -> List<Vec2> {
+  List.filled_by(24, step => center + direction(F32(step * 15).to_radians()) * radius)
+}
+
+pub fn is_pink(color: Rgb) -> Bool { color.r > 0.7 and color.r > color.g + 0.1 }
