@@ -125,6 +125,70 @@ test "the story shows her yawn, just before each round's first hippo opens" {
   }
 }
 
+test "in the film, the tusks that she has cleaned are white, and the rest are yellow" {
+  // These are just before and after her first three teeth, when her arm isn't in the way.
+  (tick, cleaned) = each((63, 0), (73, 3))
+  film = film_at(tick)
+  patient = film.night.hippos[film.night.her.patient]
+  pose = film.looks[film.night.her.patient].pose
+  picture = film.close_up(pose.center, 240, 240)
+  expect patient.teeth.count(shine => shine > 0) == cleaned
+  for tooth, shine in patient.teeth {
+    // The dullest part of the tusk's root counts, so that a sparkle's ray can't pass for white.
+    radius = 4 * hippo_art.gape(patient.mood)
+    root = viewer.circle(hippo_art.tooth_place(patient, pose, tooth), radius)
+    blue = root.map(place => picture.color_at(place).b).min() else panic("a circle has places")
+    expect if shine > 0 { blue > 0.85 } else { 0.45 < blue < 0.7 }
+  }
+}
+
+fn is_white(color: Rgb) -> Bool { min(min(color.r, color.g), color.b) > 0.7 }
+
+test "clean teeth twinkle in a shut mouth, and dull ones don't" {
+  film = film_at(190)
+  expect film.night.hippos.any(member => member.shine() > 1000)
+  for index, member in film.night.hippos {
+    center = film.looks[index].pose.center
+    if member.shine() == 0 and index % 20 != 0 { continue }  // A sample of the dull ones will do.
+    twinkle = film.close_up(center, 160, 80)
+      .places_of(is_white)
+      .any(place => (place - center).length() < 42)
+    expect twinkle == (member.shine() > 0)
+  }
+}
+
+// The middling amount of green around a circle. Gold has plenty, and a few hippos don't sway it.
+fn Picture.green_around(self, center: Vec2, radius: F32) -> F32 {
+  viewer.circle(center, radius).map(place => @color_at(place).g).sorted_by(green => green)[12]
+}
+
+// The radius of each circle beyond plain sight that's brighter than what's on both sides of it.
+fn Picture.rings_around(self, center: Vec2) -> List<F32> {
+  List.filled_by(110, step => F32(170 + step * 5)).filter(radius => {
+    beside = max(@green_around(center, radius * 0.88), @green_around(center, radius * 1.12))
+    @green_around(center, radius) > beside + 0.12
+  })
+}
+
+test "a gold ring is drawn as far out as the gleam reaches, and only around a gleam" {
+  // Her first patient yawns from frame 61. Its gleam grows as the mouth widens and she cleans it.
+  (tick, reach) = each((66, 0), (68, 192), (69, 299), (70, 420), (73, 547), (75, 0))
+  film = film_at(tick)
+  patient = film.night.hippos[film.night.her.patient]
+  center = canvas.place(patient.at)
+  picture = film.close_up(center, 2800, 400)
+  rings = picture.rings_around(center)
+  if reach == 0 {
+    expect patient.seen_within() <= 175 and rings == []
+    return
+  }
+
+  expect Int(patient.seen_within()) == reach
+  expect rings.size > 0 and rings.all(radius => (radius / F32(reach) - 1).abs() < 0.06)
+  gold = viewer.circle(center, rings[rings.size / 2]).map(place => picture.color_at(place))
+  expect gold.count(color => color.r >= color.g >= color.b) >= 12
+}
+
 test "her lantern is the brightest thing on a still lake" {
   film = film_at(20)
   picture = film.picture()
