@@ -4,8 +4,8 @@ import ./viewer { Picture, is_pink }
 
 const test_width = 480
 
-fn film_at(tick: Int) -> Film {
-  var film = Film.new(1, :wide)
+fn film_at(tick: Int, style: camera.Style = :wide) -> Film {
+  var film = Film.new(1, style)
   for _ in 0..tick { film.advance() }
   film
 }
@@ -43,6 +43,49 @@ test "a yawn's paint spreads, cools from rose to blue, and leaves no stain" {
 
   stained = frames.map(frame => frame.last_items(test_width * 288 * 3).count(level => level > 0))
   expect 0 < stained[0] < stained[1] and stained[2] == 0
+}
+
+// Water, mist, hide and lamplight all have more green than one of red and blue. The paint hasn't.
+fn is_stained(color: Rgb) -> Bool { min(color.r, color.b) > color.g + 0.02 }
+
+test "in the film, paint blooms around every open mouth, and nowhere else" {
+  film = film_at(each(50, 66, 120, 400))
+  picture = film.picture()
+  stirred = film.night.hippos.filter(member => member.mood is not :calm)
+  mouths = film.night.hippos.filter(member => member.is_yawning())
+  gleams = mouths.filter(member => member.seen_within() > 175)
+  var blooms = 0
+  for member in film.night.hippos {
+    // Mouths are pink too, so only the places between them count.
+    around = viewer.circle(canvas.place(member.at), 66)
+      .filter(place => mouths.all(mouth => (canvas.place(mouth.at) - place).length() > 62))
+    stains = around.count(place => is_stained(picture.color_at(place)))
+
+    // The heart of a gleam is so gold that it hides the paint's color.
+    is_gilded = gleams.any(gleam => gleam.at.is_within(175, member.at))
+    if is_open(member) and around.size >= 4 and not is_gilded {
+      expect stains > 0
+      blooms += 1
+    }
+
+    if stirred.all(other => not other.at.is_within(300, member.at)) { expect stains == 0 }
+  }
+
+  expect blooms >= if film.tick < 61 { 0 } else if film.tick == 66 { 1 } else { 100 }
+}
+
+test "in the film, a ring's paint dries from rose to violet behind it" {
+  film = film_at(120)
+  picture = film.picture()
+  var wet = shading.black, drying = shading.black
+  for member in film.night.hippos {
+    for place in viewer.circle(canvas.place(member.at), 60) {
+      if member.mood is :yawning(3) { wet = wet + picture.color_at(place) }
+      if member.mood is :resting(8) { drying = drying + picture.color_at(place) }
+    }
+  }
+
+  expect wet.r > wet.b > wet.g and drying.b > drying.r > drying.g
 }
 
 test "her brush is drawn in the mouth while she works, and never near one that's closing" {
@@ -195,4 +238,53 @@ test "her lantern is the brightest thing on a still lake" {
   lantern = picture.color_at(film.boat.pose.to_lake(shading.vec2(-58, 0)))
   expect lantern.r > 0.95
   for look in film.looks { expect picture.color_at(look.pose.center).r < lantern.r }
+}
+
+fn Picture.is_stone_at(self, place: Vec2) -> Bool {
+  color = @color_at(place)
+  color.r > 0.17 and color.b - color.r < 0.15
+}
+
+test "each camera's frame shows her lantern, and every hippo where it lies, at its own scale" {
+  (style, tick, zoom) = each(
+    (camera.Style.wide, 57, 1),
+    (camera.Style.close, 10, 4),
+    (camera.Style.close, 57, 4),
+    (camera.Style.story, 10, 1),
+    (camera.Style.story, 57, 4),
+  )
+
+  film = film_at(tick, style)
+  picture = film.picture()
+  expect picture.view.zoom == F32(zoom)
+
+  seat = canvas.place(film.night.her.at)
+  lantern = picture.places_of(color => color.g > 0.95 and color.b < 0.9)
+  expect lantern.size > 0 and lantern.all(place => 48 < (place - seat).length() < 68)
+
+  var stones = 0
+  for member in film.night.hippos {
+    place = canvas.place(member.at)
+
+    // Those that are near her have made room for the boat, or are drifting back.
+    if not picture.shows(place) or (place - seat).length() < 400 { continue }
+    expect picture.is_stone_at(place)
+    expect not viewer.circle(place, 50)
+      .all(beside => picture.shows(beside) and picture.is_stone_at(beside))
+    stones += 1
+  }
+
+  expect stones >= if zoom == 1 { 700 } else { 15 }
+}
+
+test "a hippo that has dozed off sinks from sight a little, and rises when it wakes" {
+  (dozing, awake) = (film_at(640), film_at(700))
+  (before, after) = (dozing.picture(), awake.picture())
+  var sunk = shading.black, risen = shading.black
+  for member in dozing.night.hippos.filter(other => other.yawns_left == 0 and other.mood is :calm) {
+    sunk = sunk + before.color_at(canvas.place(member.at))
+    risen = risen + after.color_at(canvas.place(member.at))
+  }
+
+  expect risen.g * 0.5 < sunk.g < risen.g * 0.8
 }

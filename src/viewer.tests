@@ -23,6 +23,11 @@ fn Picture.pixel(self, column: Int, row: Int) -> Rgb {
   rgb(F32(@pixels[at]), F32(@pixels[at + 1]), F32(@pixels[at + 2])) / 255
 }
 
+pub fn Picture.shows(self, place: Vec2) -> Bool {
+  offset = (place - @view.center).abs() / @pixel_size()
+  offset.x < @middle().x and offset.y < @middle().y
+}
+
 pub fn Picture.color_at(self, place: Vec2) -> Rgb {
   at = (place - @view.center) / @pixel_size() + @middle()
   @pixel(at.x.floor().to_int_clamped(), at.y.floor().to_int_clamped())
