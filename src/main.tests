@@ -21,6 +21,47 @@ test "frames are saved under their numbers, and are the same wherever the run st
   })
 }
 
+fn frame_of(seed: Int, style: camera.Style, number: Int, width: canvas.Width) -> List<u8> {
+  var film = Film.new(seed, style)
+  for _ in 0..number { film.advance() }
+  film.frame(width)
+}
+
+test "each camera gives its own view, and the story is the default" with scenarios {
+  with_tool(() => {
+    // By frame 40 the story has begun to lean in, so the three views all differ.
+    var frames = List<List<u8>>()
+    for option in ["--camera wide", "--camera close", "--camera story", ""] {
+      expect run_command("--out a --width 50 --start 40 --frames 1 {option}") == CommandResult {}
+      frames.push(read_file_bytes("a/00040.ppm") else panic("the frame is missing"))
+    }
+
+    styles: List<camera.Style> = [:wide, :close, :story, :story]
+    expect frames == styles.map(style => frame_of(1, style, 40, 50))
+    expect Set.of(frames).size == 3
+  })
+}
+
+test "each file holds the frame of its number, on the lake that was asked for" with scenarios {
+  with_tool(() => {
+    expect run_command("--out a --width 16 --frames 2 --seed -7") == CommandResult {}
+    expect read_file_bytes("a/00000.ppm") == frame_of(-7, :story, 0, 16)
+    expect read_file_bytes("a/00001.ppm") == frame_of(-7, :story, 1, 16)
+  })
+}
+
+test "frames are never printed to a terminal, but can be saved from one" with scenarios {
+  with_tool(() => {
+    refused = run_command("--width 16 --frames 1", has_terminal: true)
+    expect refused.exit_code == 2
+    shown = refused.stdout + refused.stderr
+    expect shown.contains("give --out a folder") and not shown.contains("P6")
+
+    expect run_command("--width 16 --frames 1 --out a", has_terminal: true) == CommandResult {}
+    expect read_file_bytes("a/00000.ppm") is not none
+  })
+}
+
 test "a value that's out of range is refused" with scenarios {
   with_tool(() => {
     (option, value) = each(

@@ -9,6 +9,9 @@ test "$(head -n 3 night.ppm | tr '\n' ' ')" = "P6 100 60 255 "
 test "$(wc -c < night.ppm)" -eq $((720 * 18014))
 cat frames/*.ppm | cmp - night.ppm
 
+# A frame is 960 by 576 unless another width is asked for.
+test "$("$PROGRAM" --frames 1 | wc -c)" -eq $((15 + 960 * 576 * 3))
+
 # A full disk is reported.
 if [ -w /dev/full ]; then
   code=0
