@@ -288,3 +288,14 @@ test "a hippo that has dozed off sinks from sight a little, and rises when it wa
 
   expect risen.g * 0.5 < sunk.g < risen.g * 0.8
 }
+
+test "thin mist drifts over a still lake" {
+  // Nothing else moves in the eastern part of the lake before her first yawn.
+  (earlier, later) = (film_at(0).picture(), film_at(60).picture())
+  changes = List.filled_by(400, index => {
+    place = shading.vec2(F32(3200 + index % 20 * 80), F32(index / 20 * 140))
+    (later.color_at(place).g - earlier.color_at(place).g).abs()
+  })
+
+  expect changes.count(change => change > 0.02) >= 40 and changes.all(change => change < 0.2)
+}

@@ -40,3 +40,12 @@ test "a gleam dazzles only the resting hippos that are beyond plain sight" {
   moods = next([cleaned] + resting, none).map(member => member.mood)
   expect moods[1..] == [:resting(4), :resting(10), :resting(10), :resting(4)]
 }
+
+test "a dull yawn is caught sooner by nearer hippos, and never in its first four ticks" {
+  (gap, earliest) =
+    each((100, 4), (120, 4), (121, 5), (144, 5), (145, 6), (168, 6), (169, 7), (175, 7))
+  for age in 0..16 {
+    pair = next([Hippo { ..hippo_at(0), mood: :yawning(age) }, hippo_at(gap)], none)
+    expect pair[1].is_yawning() == (earliest <= age <= 13)
+  }
+}
