@@ -75,7 +75,7 @@ pub fn Night.tick(edit self) {
       and if @her.task == :brushing(left) { @her == Hygienist { ..her, task: @her.task } }
   }
 
-  // She never passes up an open mouth beside her, if there's time for a tooth.
+  // Once she's waiting, she never passes up her patient's yawn if there's time for a tooth.
   claim if her.task is :waiting and rules.stays_open(@hippos[her.patient], 3) {
     @her.task == :brushing(3)
   }

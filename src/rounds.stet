@@ -35,6 +35,7 @@ pub fn wait_for_her_yawn(edit night: Night) -> Int {
   spec limit = rules.stillness_left(night.her, night.hippos)
   var ticks = 0
   loop {
+    // The lake is still so far, and each tick has used up some of the limit.
     invariant rules.nobody_yawns(night.hippos)
     invariant 0 <= ticks <= limit - rules.stillness_left(night.her, night.hippos)
     decreases limit - ticks

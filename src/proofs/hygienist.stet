@@ -21,7 +21,7 @@ proof fn stroke_gains(across: Int, down: Int, distance: Int, stroke: Int) {
     squares_keep_order(v * distance, 90 * down.abs())
     prove u * u * distance * distance <= 8100 * across * across
     prove v * v * distance * distance <= 8100 * down * down
-    prove u * u + v * v <= 8300 by { cases distance }
+    prove u * u + v * v <= 8300
     prove u <= 91 and v <= 91
   }
 }
