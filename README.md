@@ -42,21 +42,46 @@ A tick is one frame, and a length is the closest that two hippos lie.
 - **The pigments** are rose madder and coral, drying through cobalt violet to ultramarine, on indigo.
 
 ## What's proved
-These hold for every lake and every tick. The claims are in src/night.stet, in the terms of
-src/rules.stet.
+These hold for every lake and every tick. The claims about one tick are in src/night.stet, and those
+about whole rounds are in src/rounds.stet. Both use the terms of src/rules.stet.
 
 - A hippo begins a yawn only if it's within sight of an open mouth, or she is yawning beside it. One
   that's rested and awake always catches a yawn at its widest, as far off as that yawn's teeth show.
-- A hippo rests for at least ten ticks after each yawn.
+- A hippo rests for at least ten ticks after each yawn. Only a gleam can draw that out.
 - She brushes only a patient that's within reach and whose mouth is open, and that mouth is still
-  open on the tick after her last stroke.
+  open on the tick after her last stroke. A tooth takes three strokes, and once she's waiting, she
+  starts one whenever there's time.
 - Every tooth dulls on every tick until it's quite dull, apart from one that she has just finished.
 - The lake always falls still, and she begins a yawn only when it's still.
+- She always starts it again, and her yawn is always caught, by her patient alone. That takes at
+  most 40 ticks if she has finished rowing, and 204 from anywhere on the lake.
+- Without her work there are only rings. If a rested herd with dull teeth is left alone after one
+  yawn, no hippo yawns twice, and every hippo within sight of one that yawned has yawned too.
+- A tick always ends, and never panics.
+
+Those proofs stop at the night's state, and say nothing of how it's drawn. Of the frames, this much
+is proved:
+
+- Each is a whole PPM picture of the width that was asked for.
+- Making one uses no clock, file or chance other than the seed.
+- No index in this program's own code is out of range, and none of its arithmetic overflows, apart
+  from the count of frames, which is checked as it runs and allows 2^56.
 
 ## What's only tested
-- That she does start the lake again, reaches her patients and picks them as described.
-- That waves circle near where she has worked, and that without her work there are only rings.
-- The pictures: open mouths are pink, her brush is drawn in her patient's mouth only while she works,
-  the `story` camera shows every yawn, and the same options give the same whole PPM files.
+- That waves circle near where she has worked, on four seeds. It depends on the tuning.
+- That she picks her patients as described, and reaches them while the waves are running.
+- That the hippos lie close enough together for a ring to reach them all, and doze after ten yawns.
+- What the frames show. Tests read the pixels, and find:
+  - her arm at the tooth while she works and otherwise in the boat, on every frame of two films;
+  - her own mouth opening as she yawns;
+  - pink open mouths, white clean tusks and yellow dull ones, and the twinkle in a shut mouth;
+  - the gold ring at the distance that a gleam reaches;
+  - paint that blooms around open mouths and dries to violet, and mist that drifts;
+  - each hippo where it lies, lower when it dozes, and at the right scale for each camera.
+- That the `story` camera shows every yawn, and that `close` never loses her.
+- The command: each option reaches the frames, printed and saved frames are the same, a terminal
+  gets none, and a failed write is reported.
 
-Indexes and arithmetic are checked as the program runs, and it isn't proved never to panic.
+Placing the hippos and drawing back the camera aren't proved to end, and the libraries that the
+command calls aren't proved never to panic. Nothing checks the look of the oars or the bank, her
+nodding, or the dimming of her lantern.
