@@ -35,10 +35,8 @@ pub fn next(herd: [Hippo], prompted: Size?) -> List<Hippo> {
 
   // Only a gleam from beyond plain sight can draw out a rest.
   claim every index, member in herd {
-    if member.mood is :resting(left) and result[index].mood is :resting(later) and later >= left {
-      any other in herd {
-        rules.sees_yawn(member.at, other) and not rules.is_near(member.at, other.at, 175)
-      }
+    if rules.is_rest_drawn_out(member, result[index]) {
+      any other in herd { rules.sees_gleam(member.at, other) }
     }
   }
 
@@ -71,9 +69,7 @@ fn glimpse_from(spot: Spot, yawners: [Hippo]) -> Glimpse {
   }
 
   claim if result is :gleam {
-    any yawner in yawners {
-      rules.sees_yawn(spot, yawner) and not rules.is_near(spot, yawner.at, 175)
-    }
+    any yawner in yawners { rules.sees_gleam(spot, yawner) }
   }
 
   var glimpse = Glimpse.nothing

@@ -69,6 +69,13 @@ pub fn Night.tick(edit self) {
 
   claim every index, member in @hippos { rules.keeps_its_rest(before[index], member) }
 
+  // Only a gleam from beyond plain sight can draw out a rest.
+  claim every index, member in before {
+    if rules.is_rest_drawn_out(member, @hippos[index]) {
+      any other in before { rules.sees_gleam(member.at, other) }
+    }
+  }
+
   // A tooth takes three strokes, during which she keeps to it and her boat stays put.
   claim every left in 1..3 {
     (@her.task == :brushing(left)) == (her.task == :brushing(left + 1))

@@ -26,6 +26,10 @@ pub spec fn sees_yawn(spot: Spot, yawner: Hippo) -> Bool {
   yawner.mood is :yawning(4..=13) and is_near(spot, yawner.at, sight_of(yawner))
 }
 
+pub spec fn sees_gleam(spot: Spot, yawner: Hippo) -> Bool {
+  sees_yawn(spot, yawner) and not is_near(spot, yawner.at, 175)
+}
+
 pub spec fn sees_widest_yawn(spot: Spot, yawner: Hippo) -> Bool {
   yawner.mood == :yawning(12) and is_near(spot, yawner.at, sight_of(yawner))
 }
@@ -44,6 +48,10 @@ pub spec fn keeps_its_rest(before: Hippo, after: Hippo) -> Bool {
     :resting(1) => after.mood is :calm | :resting(_)
     :resting(left) => after.mood is :resting(later) and later >= left - 1
   }
+}
+
+pub spec fn is_rest_drawn_out(before: Hippo, after: Hippo) -> Bool {
+  before.mood is :resting(left) and after.mood is :resting(later) and later >= left
 }
 
 // She drowses for longer than a rest lasts, so the whole herd is rested and awake when she yawns.
