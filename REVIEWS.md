@@ -1,0 +1,37 @@
+# Reviews
+
+## 2027-01-06: independent review
+Tried the built command with odd options and seeds, links, pipes and folders in the way of a frame,
+a closed output, a kill while saving, one core against four, and frame 100,000. Measured where
+everything is drawn on 400 lakes for 720 frames and on 40 for 20,000, and looked at the worst
+frames. Looked for spirals on 1,000 lakes. Read each claim for the worst answer that it permits, and
+planted a bad index to see that the gate refuses it. Found nothing wrong in the night itself, which
+is the part that's proved. Both bugs are in how it's drawn.
+
+### Bugs
+1. **Hippos that make room for the boat pile onto each other, and onto her arm.** The brief says
+   that every yawn is caught from a visible one, and that she always gets her arm out in time. All
+   400 films had two hippos less than half a length apart, and five had a neighbor's mouth closing
+   under her arm. With `--camera close --frames 1`:
+   - `--seed 80 --start 266`: a neighbor's mouth closes while her arm lies across it.
+   - `--seed 174 --start 237`: one hippo is drawn exactly on top of another, and yawns in its mouth.
+   - `--seed 21 --start 19646`: a neighbor covers her patient, so she brushes the wrong one's tongue.
+2. **The `story` camera can miss the start of a yawn.** README.md says that it shows every yawn. In
+   frame 699 of the default film, a mouth opens wholly outside the picture. So does one in 7 of 100
+   films.
+
+### For the owner to decide
+- Frame names have five digits, so `100000.ppm` sorts before `99999.ppm`, and `cat frames/*.ppm`
+  plays a film that passes that point (2 hours 19 minutes in) out of order. A pattern such as
+  `%05d.ppm` reads it correctly. More digits would change the name of every frame.
+- A short film that's saved over a longer one leaves the old film's later frames in the folder, and
+  a player would run on into them. The command never removes a file.
+- To keep a gleam's yawns in view, the `story` camera can draw back by half in a single frame, which
+  looks like a cut: `--seed 13 --start 704 --frames 2`.
+- Spirals aren't promised for every round. All 1,000 lakes had one within 720 frames, though seed 0
+  took until frame 518. The first round was always a plain ring, and so was about one later round in
+  40. The first spiral is usually within nine lengths of her work, but on seed 638 it's 15 away.
+
+The other gaps that README.md names did no harm. The oars, the bank, her nodding and the lantern
+look right. Placing the hippos ends because the lake fills up, and the camera draws back in at most
+49 steps.
