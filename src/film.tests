@@ -4,8 +4,8 @@ import ./viewer { Picture, is_pink }
 
 const test_width = 480
 
-fn film_at(tick: Int, style: camera.Style = :wide) -> Film {
-  var film = Film.new(1, style)
+fn film_at(tick: Int, style: camera.Style = :wide, seed: Int = 1) -> Film {
+  var film = Film.new(seed, style)
   for _ in 0..tick { film.advance() }
   film
 }
@@ -136,6 +136,26 @@ test "in the picture, her arm reaches the tooth while she works, and is otherwis
   }
 
   expect strokes >= 40 and escapes >= 2
+}
+
+test "a hippo that has made room for the boat doesn't close its mouth on her arm" {
+  film = film_at(266, seed: 80)
+  her = film.night.her
+  expect her.task is :brushing(_)
+  arm = film.close_up(canvas.place(her.at), 320, 240).places_of(is_her_arm)
+  for index, member in film.night.hippos {
+    if member.mood is not :yawning(14..=15) { continue }
+    expect arm.all(place => (place - film.looks[index].pose.center).length() > 44)
+  }
+}
+
+test "a hippo that has made room for the boat doesn't cover another one's yawn" {
+  film = film_at(237, seed: 174)
+  for index, member in film.night.hippos {
+    if not member.is_yawning() { continue }
+    center = film.looks[index].pose.center
+    expect film.looks.count(look => (look.pose.center - center).length() < 60) == 1
+  }
 }
 
 // Her own mouth is a deeper red than her skin, her hair or the planks.
