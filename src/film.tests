@@ -158,6 +158,41 @@ test "a hippo that has made room for the boat doesn't cover another one's yawn" 
   }
 }
 
+fn distance_to_line(place: Vec2, from: Vec2, to: Vec2) -> F32 {
+  canvas.stroke(place, from, to, 0, 0)
+}
+
+// An open mouth extends 60 from the middle of its hippo, and her sleeve 6 from the line of her arm.
+fn Film.check_room(self) {
+  her = @night.her
+  shoulder = @boat.pose.to_lake(shading.vec2(-2, 15))
+  stern = @boat.pose.to_lake(shading.vec2(-72, 0))
+  brush = @brush_place()
+  for index, look in @looks {
+    place = look.pose.center
+    home = canvas.place(@night.hippos[index].at)
+    expect distance_to_line(place, stern, @boat.pose.center) > 60
+    if index != her.patient { expect distance_to_line(place, shoulder, brush) > 66 }
+
+    // Those that haven't moved lie a length apart, as the lake's tests show.
+    if (place - home).length() < 1 { continue }
+    expect @looks.count(other => (other.pose.center - place).length() < 75) == 1
+
+    // None is carried off, or is still astray when she has long been at rest somewhere else.
+    expect (place - home).length() < 200
+    if her.task is :yawning(_) { expect (home - @boat.pose.center).length() < 400 }
+  }
+}
+
+test "on any lake, each hippo is drawn clear of the others, her boat and her arm" (seed: Int) {
+  set_time_limit(120s)
+  var film = Film.new(seed, :wide)
+  for _ in 0..400 {
+    film.check_room()
+    film.advance()
+  }
+}
+
 // Her own mouth is a deeper red than her skin, her hair or the planks.
 fn Film.her_gape(self, picture: Picture) -> Int {
   seat = canvas.place(@night.her.at)
