@@ -20,7 +20,8 @@
 - Her yawn is caught only by her patient, so every round begins with one mouth.
 - She waits 30 ticks beside her patient on a still lake before she yawns.
 - A dull yawn is caught sooner by nearer hippos. It can't be caught in its first four ticks.
-- The drifting mist is only paint, and so is the way that hippos make room for her boat. Neither
-  changes who sees whom.
+- Hippos make room for her boat, her arm and each other, and then drift back. None is drawn on top
+  of another, and only her patient ever lies under her arm.
+- Their making room is only paint, and so is the drifting mist. Neither changes who sees whom.
 - The `close` camera may crop out the yawn that a hippo caught. The other two never do.
 - Frames are never printed to a terminal. The command asks for `--out` or a pipe, and exits with 2.

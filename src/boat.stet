@@ -1,6 +1,7 @@
 // The hygienist as she's seen: her boat, oars, lantern and brush.
 import shading { Vec2, cos, direction, mix, rgb, saturate, sin, smoothstep, vec2 }
 import ./canvas { Canvas, Dab, disc, oval, stroke }
+import ./crowd { Line }
 import ./hippo_art { Pose }
 import ./hygienist { Task }
 
@@ -19,8 +20,6 @@ const lantern = vec2(-58, 0)
 const shoulder = vec2(-2, 15)
 const idle_brush = vec2(22, 7)
 
-const clearance = 68  // Hippos drift aside until their middles are this far from the keel.
-
 pub data Boat { pose: Pose }
 
 // Moves the boat to where she is, and swings it toward her patient.
@@ -30,13 +29,9 @@ pub fn Boat.follow(edit self, at: Vec2, patient: Vec2) {
   @pose = Pose { center: at, facing: @pose.facing.rotate(direction(turn)).normalize_or_zero() }
 }
 
-// Returns the nearest place for a hippo that's clear of the hull.
-pub fn Boat.push_aside(self, place: Vec2) -> Vec2 {
-  own = @pose.to_own(place)
-  keel = vec2(own.x.clamp(stern.x, 0), 0)
-  if (own - keel).length() >= clearance { return place }
-  @pose.to_lake(keel + ((own - keel).normalize() else vec2(0, 1)) * clearance)
-}
+pub fn Boat.keel(self) -> Line { Line { from: @pose.to_lake(stern), to: @pose.center } }
+
+pub fn Boat.arm(self, brush: Vec2) -> Line { Line { from: @pose.to_lake(shoulder), to: brush } }
 
 // Where the head of her brush is. `tooth` is the place of the tooth that she's working on.
 pub fn Boat.brush_place(self, task: Task, tooth: Vec2) -> Vec2 {

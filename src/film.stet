@@ -4,6 +4,7 @@ import shading { Vec2, direction, mix, vec2 }
 import ./boat { Boat }
 import ./camera { Camera }
 import ./canvas { Canvas }
+import ./crowd
 import ./hippo { Hippo }
 import ./hippo_art { Pose }
 import ./night { Night }
@@ -23,7 +24,9 @@ pub fn Film.new(seed: Int, style: camera.Style) -> Film uses nothing {
   })
 
   boat = Boat { pose: Pose { center: canvas.place(night.her.at), facing: vec2(1, 0) } }
-  Film { night, looks, boat, camera: Camera.new(style, night) }
+  var film = Film { night, looks, boat, camera: Camera.new(style, night) }
+  film.make_room()
+  film
 }
 
 pub fn Film.advance(edit self) uses nothing {
@@ -33,11 +36,24 @@ pub fn Film.advance(edit self) uses nothing {
   @boat.follow(canvas.place(@night.her.at), canvas.place(@night.hippos[@night.her.patient].at))
   for index, member in @night.hippos {
     edit look = @looks[index]
-    look.pose.center = @boat.push_aside(look.pose.center.mix(canvas.place(member.at), 0.2))
+    look.pose.center = look.pose.center.mix(canvas.place(member.at), 0.2)
     if member.mood is :yawning(0) { look.yawned_at = @tick }
     is_dozing = member.yawns_left == 0 and not member.is_yawning()
     look.afloat = mix(look.afloat, if is_dozing { 0.5 } else { 1 }, 0.1)
   }
+
+  @make_room()
+}
+
+// Her patient makes room first, since where it lies decides where her arm is.
+fn Film.make_room(edit self) {
+  patient = @night.her.patient
+  @looks[patient].pose.center = @boat.keel().push_aside(@looks[patient].pose.center)
+
+  var places = @looks.map(look => look.pose.center)
+  homes = @night.hippos.map(member => canvas.place(member.at))
+  crowd.make_room(edit places, homes, patient, [@boat.keel(), @boat.arm(@brush_place())])
+  for index, place in places { @looks[index].pose.center = place }
 }
 
 // Returns the current frame as a PPM file.
