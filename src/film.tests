@@ -223,6 +223,15 @@ test "the story shows her yawn, just before each round's first hippo opens" {
   }
 }
 
+test "the story shows the yawns that a gleam starts near the edge of its view" {
+  film = film_at(699, :story)
+  picture = film.picture()
+  for index, member in film.night.hippos {
+    if member.mood is not :yawning(0) { continue }
+    expect picture.shows(hippo_art.tooth_place(member, film.looks[index].pose, 0))
+  }
+}
+
 test "in the film, the tusks that she has cleaned are white, and the rest are yellow" {
   // These are just before and after her first three teeth, when her arm isn't in the way.
   (tick, cleaned) = each((63, 0), (73, 3))
