@@ -232,6 +232,24 @@ test "the story shows the yawns that a gleam starts near the edge of its view" {
   }
 }
 
+test "on any lake, the story shows the whole of every yawn, wherever it's drawn" (seed: Int) {
+  set_time_limit(120s)
+  var film = Film.new(seed, :story)
+
+  // That takes in two of her yawns, and the camera's drawing back from each.
+  for _ in 0..290 {
+    film.advance()
+    view = film.camera.view()
+    for index, member in film.night.hippos {
+      if not member.is_yawning() { continue }
+
+      // A mouth extends 60 from the middle of its hippo.
+      farthest = (film.looks[index].pose.center - view.center).abs() + 60
+      expect farthest.x < 2400 / view.zoom and farthest.y < 1440 / view.zoom
+    }
+  }
+}
+
 test "in the film, the tusks that she has cleaned are white, and the rest are yellow" {
   // These are just before and after her first three teeth, when her arm isn't in the way.
   (tick, cleaned) = each((63, 0), (73, 3))
