@@ -79,7 +79,7 @@ is proved:
   - paint that blooms around open mouths and dries to violet, and mist that drifts;
   - each hippo where it lies, lower when it dozes, and at the right scale for each camera.
 - That hippos are drawn clear of each other and her boat, and all but her patient clear of her arm.
-- That the `story` camera shows every yawn, and that `close` never loses her.
+- That the `story` camera shows the whole of every yawn, and that `close` never loses her.
 - The command: each option reaches the frames, printed and saved frames are the same, a terminal
   gets none, and a failed write is reported.
 

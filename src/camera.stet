@@ -2,6 +2,7 @@
 import shading { Vec2, mix, saturate, smoothstep, vec2 }
 import ./canvas { View }
 import ./herd
+import ./hippo_art
 import ./lake
 import ./night { Night }
 
@@ -26,25 +27,27 @@ pub fn Camera.new(style: Style, night: Night) -> Camera {
   }
 }
 
-pub fn Camera.follow(edit self, night: Night) {
+// `yawners` has the place where each yawning hippo is drawn.
+pub fn Camera.follow(edit self, night: Night, yawners: [Vec2]) {
   @focus = @focus.mix(canvas.place(night.her.at), 0.25)
   if @style is not :story { return }
 
   is_leaning_in = herd.is_still(night.hippos) and night.her.task is not :rowing
   @closeness = saturate(if is_leaning_in { @closeness + lean_in } else { @closeness - draw_back })
 
-  // No yawn may be out of sight, or the next would seem to come from nowhere.
-  while @closeness > 0 and not @shows_every_yawn(night) {
+  // No yawn may be out of sight, or the next would seem to come from nowhere. The camera also turns
+  // toward it, since near the shore it would otherwise have to leap back a long way.
+  while @closeness > 0 {
+    missed = yawners.first_where(place => not @shows_mouth_at(place)) else return
     @closeness = saturate(@closeness - draw_back)
+    @focus = @focus.mix(missed, 0.1)
   }
 }
 
-fn Camera.shows_every_yawn(self, night: Night) -> Bool {
+fn Camera.shows_mouth_at(self, place: Vec2) -> Bool {
   view = @view()
-  night.hippos.all(member => {
-    offset = (canvas.place(member.at) - view.center).abs() * view.zoom
-    not member.is_yawning() or (offset.x < half_lake.x and offset.y < half_lake.y)
-  })
+  offset = ((place - view.center).abs() + vec2(1, 1) * hippo_art.mouth_radius) * view.zoom
+  offset.x < half_lake.x and offset.y < half_lake.y
 }
 
 pub fn Camera.view(self) -> View {

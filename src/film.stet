@@ -32,7 +32,6 @@ pub fn Film.new(seed: Int, style: camera.Style) -> Film uses nothing {
 pub fn Film.advance(edit self) uses nothing {
   @night.tick()
   @tick += 1
-  @camera.follow(@night)
   @boat.follow(canvas.place(@night.her.at), canvas.place(@night.hippos[@night.her.patient].at))
   for index, member in @night.hippos {
     edit look = @looks[index]
@@ -43,6 +42,16 @@ pub fn Film.advance(edit self) uses nothing {
   }
 
   @make_room()
+  @camera.follow(@night, @yawners())
+}
+
+fn Film.yawners(self) -> List<Vec2> {
+  var places = List<Vec2>()
+  for index, member in @night.hippos {
+    if member.is_yawning() { places.push(@looks[index].pose.center) }
+  }
+
+  places
 }
 
 // Her patient makes room first, since where it lies decides where her arm is.

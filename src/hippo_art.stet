@@ -14,6 +14,8 @@ const dull_tooth = rgb(0.87, 0.76, 0.52)
 const clean_tooth = rgb(1, 1, 0.98)
 const moonward = vec2(-0.6, -0.8)
 
+pub const mouth_radius: F32 = 66  // All of a mouth's paint is this near to the middle of its hippo.
+
 // Where a figure is, and how it's turned. In its own terms, x points ahead and y to its side.
 pub data Pose { center: Vec2, facing: Vec2 }
 
@@ -78,7 +80,7 @@ pub fn paint_mouth(edit band: Canvas, subject: Hippo, pose: Pose) {
   if size == 0 { return }
 
   mouth = mouth_pose(subject, pose)
-  band.paint(mouth.center, 66 * size, (edit dab) => {
+  band.paint(mouth.center, mouth_radius * size, (edit dab) => {
     own = mouth.to_own(dab.at) / size
     jaws = min(oval(own, vec2(25, 0), vec2(31, 40)), oval(own, vec2(-22, 0), vec2(35, 35)))
     dab.fill((jaws - 4) * size, lip, 0.85)
