@@ -8,7 +8,7 @@ frames. Looked for spirals on 1,000 lakes. Read each claim for the worst answer 
 planted a bad index to see that the gate refuses it. Found nothing wrong in the night itself, which
 is the part that's proved. Both bugs are in how it's drawn.
 
-### Bugs
+### Bugs, both now fixed
 1. **Hippos that make room for the boat pile onto each other, and onto her arm.** The brief says
    that every yawn is caught from a visible one, and that she always gets her arm out in time. All
    400 films had two hippos less than half a length apart, and five had a neighbor's mouth closing
@@ -26,8 +26,11 @@ is the part that's proved. Both bugs are in how it's drawn.
   `%05d.ppm` reads it correctly. More digits would change the name of every frame.
 - A short film that's saved over a longer one leaves the old film's later frames in the folder, and
   a player would run on into them. The command never removes a file.
-- To keep a gleam's yawns in view, the `story` camera can draw back by half in a single frame, which
-  looks like a cut: `--seed 13 --start 704 --frames 2`.
+- To keep a gleam's yawns in view, the `story` camera can widen by up to half in a single frame,
+  which looks like a cut: `--seed 312 --start 679 --frames 2`. It could draw back ahead of a gleam,
+  but would then show less of her work.
+- A hippo that makes room for the boat is drawn up to two lengths from where it lies, and catches and
+  passes on yawns as if it hadn't moved. For those few frames, its yawn can seem to skip a gap.
 - Spirals aren't promised for every round. All 1,000 lakes had one within 720 frames, though seed 0
   took until frame 518. The first round was always a plain ring, and so was about one later round in
   40. The first spiral is usually within nine lengths of her work, but on seed 638 it's 15 away.
