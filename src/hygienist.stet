@@ -4,6 +4,7 @@ part proofs/hygienist
 import ./herd
 import ./hippo { Hippo, Tooth }
 import ./lake { Spot }
+import ./route { Stop }
 import ./rules
 
 pub const arm_length = 100
@@ -27,8 +28,13 @@ pub type Task =
   | drowsing(Drowsiness)
   | yawning(YawnAge)
 
-// `tooth` is the one that she's brushing, or will brush next.
-pub data Hygienist { at: Spot, patient: Size, tooth: Tooth = 0, task: Task = :rowing }
+pub data Hygienist {
+  at: Spot,
+  patient: Size,
+  tooth: Tooth = 0,  // the one that she's brushing, or will brush next
+  task: Task = :rowing,
+  stops_done: Size = 0,
+}
 
 // She likes dull teeth, a hippo that the wave has yet to reach, and a trip that's long enough to
 // overtake that wave. She would rather not end up by the shore. The trip's length matters: after a
@@ -39,10 +45,12 @@ fn reluctance(from: Spot, candidate: Hippo) -> Int {
   candidate.shine() + missed_wave + trip + candidate.at.distance(lake.middle) / 4
 }
 
-pub fn choose_patient(from: Spot, hippos: [Hippo]) -> Size {
+// She only picks her own patient when her route has no stop left.
+pub fn choose_patient(from: Spot, hippos: [Hippo], stop: Stop? = none) -> Size {
   require hippos.size > 0
   claim result < hippos.size
 
+  if stop is some(planned) { return planned.place.nearest_hippo(hippos) }
   hippos.find_min_by(candidate => reluctance(from, candidate)) else panic("the herd isn't empty")
 }
 
@@ -52,37 +60,50 @@ fn has_time_for_a_tooth(patient: Hippo) -> Bool {
 }
 
 // Takes her next turn, after the hippos have had theirs.
-pub fn Hygienist.act(edit self, edit hippos: List<Hippo>) {
+pub fn Hygienist.act(edit self, edit hippos: List<Hippo>, stops: [Stop] = []) {
   require @patient < hippos.size
 
   match @task {
     :brushing(left) if left > 1 => @task = :brushing(left - 1)
     :brushing(_) => {
       hippos[@patient].teeth[@tooth] = hippo.full_shine
-      @move_to_next_tooth(hippos)
-      @take_up_task(hippos)
+      @move_to_next_tooth(hippos, stops)
+      @take_up_task(hippos, stops)
     }
     :yawning(age) if age + 1 < yawn_ticks => @task = :yawning(age + 1)
-    :rowing | :waiting | :drowsing(_) | :yawning(_) => @take_up_task(hippos)
+    :yawning(_) => {
+      if @is_on_wake_stop(stops) { @move_on(hippos, stops) }
+      @take_up_task(hippos, stops)
+    }
+    :rowing | :waiting | :drowsing(_) => @take_up_task(hippos, stops)
   }
 }
 
+fn Hygienist.is_on_wake_stop(self, stops: [Stop]) -> Bool {
+  stops.get(@stops_done) is some(stop) and stop.errand is :wake
+}
+
 // She lingers with a patient, however many yawns it takes, until she has done all of its teeth.
-fn Hygienist.move_to_next_tooth(edit self, hippos: [Hippo]) {
+fn Hygienist.move_to_next_tooth(edit self, hippos: [Hippo], stops: [Stop]) {
   if @tooth + 1 < hippo.tooth_count {
     @tooth += 1
   } else {
     @tooth = 0
-    @patient = choose_patient(@at, hippos)
+    @move_on(hippos, stops)
   }
 }
 
-fn Hygienist.take_up_task(edit self, hippos: [Hippo]) {
+fn Hygienist.move_on(edit self, hippos: [Hippo], stops: [Stop]) {
+  if @stops_done < stops.size { @stops_done += 1 }
+  @patient = choose_patient(@at, hippos, stops.get(@stops_done))
+}
+
+fn Hygienist.take_up_task(edit self, hippos: [Hippo], stops: [Stop]) {
   patient = hippos[@patient]
   if not @at.is_within(arm_length, patient.at) {
     @at = row(@at, patient.at)
     @task = :rowing
-  } else if has_time_for_a_tooth(patient) {
+  } else if has_time_for_a_tooth(patient) and not @is_on_wake_stop(stops) {
     @task = :brushing(strokes_per_tooth)
   } else if herd.is_still(hippos) {
     @task = sleepier(@task)

@@ -4,11 +4,16 @@ import ./herd
 import ./hippo { Hippo }
 import ./hygienist { Hygienist }
 import ./lake { Spot }
+import ./route { Stop }
 import ./rules
 
 const launch = Spot { x: 1500, y: 1800 }
 
-pub type Night { pub readonly hippos: List<Hippo>, pub readonly her: Hygienist }
+pub type Night {
+  pub readonly hippos: List<Hippo>,
+  pub readonly her: Hygienist,
+  pub readonly stops: List<Stop>,
+}
   claim @her.patient < @hippos.size
   claim @her.task is :rowing or rules.is_near(@her.at, @hippos[@her.patient].at, 100)
   // Her arm is only ever in an open mouth, which will still be open when she has taken it out.
@@ -21,14 +26,14 @@ pub type Night { pub readonly hippos: List<Hippo>, pub readonly her: Hygienist }
     @hippos[@her.patient].mood is :yawning(caught) and caught == age - 9
   }
 
-pub fn Night.new(seed: Int) -> Night {
+pub fn Night.new(seed: Int, stops: [Stop] = []) -> Night {
   // No yawn or shine is there from the start, where a tick's claims couldn't account for it.
   claim every member in result.hippos { member.mood is :calm and member.teeth == [0; 4] }
 
   var rng = random.new(seed)
   hippos = lake.scatter(edit rng).map(at => Hippo { at })
-  her = Hygienist { at: launch, patient: hygienist.choose_patient(launch, hippos) }
-  Night { hippos, her }
+  her = Hygienist { at: launch, patient: hygienist.choose_patient(launch, hippos, stops.first()) }
+  Night { hippos, her, stops }
 }
 
 pub fn Night.tick(edit self) {
@@ -82,9 +87,10 @@ pub fn Night.tick(edit self) {
       and if @her.task == :brushing(left) { @her == Hygienist { ..her, task: @her.task } }
   }
 
-  // Once she's waiting, she never passes up her patient's yawn if there's time for a tooth.
+  // Once she's waiting, she never passes up her patient's yawn if there's time for a tooth,
+  // unless she has only come to wake it.
   claim if her.task is :waiting and rules.stays_open(@hippos[her.patient], 3) {
-    @her.task == :brushing(3)
+    (@her.task == :brushing(3)) == not rules.is_on_stop(:wake, her, @stops)
   }
 
   // Every tooth dulls a little, apart from one that she has just finished.
@@ -109,6 +115,6 @@ pub fn Night.tick(edit self) {
 
   prompted = if @her.task == :yawning(hygienist.widest_yawn) { some(@her.patient) } else { none }
   @hippos = herd.next(@hippos, prompted)
-  @her.act(edit @hippos)
+  @her.act(edit @hippos, @stops)
   proof if not rules.nobody_yawns(before) { rules.less_is_left(before, @hippos) }
 }

@@ -1,4 +1,5 @@
 import shading
+import ./place { Place }
 
 test "she rows in, grows sleepy and yawns, and then one hippo opens" {
   var night = Night.new(each(1, 2)), tasks = List<hygienist.Task>()
@@ -110,4 +111,38 @@ test "if her work leaves no shine, there are only rings" {
       expect starts.count(tick => diary.her_yawns[round - 1] < tick < diary.her_yawns[round]) == 1
     }
   }
+}
+
+fn night_on(plan: Str) -> Night { Night.new(1, route.parse(plan)) }
+
+fn Night.patient_place(self) -> Place { place.of(@hippos[@her.patient].at) }
+
+// Returns the frame on which each stop is done.
+fn Night.finish_route(edit self) -> List<Int> {
+  var frames = List<Int>(), frame = 0
+  while @her.stops_done < @stops.size {
+    @tick()
+    frame += 1
+    frames.grow_to(@her.stops_done, frame)
+  }
+
+  frames
+}
+
+test "she heads for her first stop from the start" {
+  expect night_on("clean 507 286").patient_place() == Place { x: 518, y: 284 }
+}
+
+test "a wake stop is done when her yawn is over, and she cleans nothing there" {
+  var night = night_on("wake 480 288\nwake 0 0\nwake 959 575")
+  expect night.finish_route() == [62, 229, 496]
+  expect night.hippos.all(member => member.shine() == 0)
+
+  // She's already rowing to a patient of her own.
+  expect night.patient_place() == Place { x: 657, y: 363 } and night.her.task is :rowing
+}
+
+test "a clean stop is done with the fourth tooth, even if they all still shine" {
+  var night = night_on("clean 480 288\nclean 480 288\nwake 200 200")
+  expect night.finish_route() == [222, 375, 520]
 }

@@ -3,6 +3,7 @@
 import ./hippo { Hippo }
 import ./hygienist { Hygienist }
 import ./lake { Spot }
+import ./route { Errand, Stop }
 
 pub spec fn is_near(a: Spot, b: Spot, limit: Int) -> Bool {
   (a.x - b.x) * (a.x - b.x) + (a.y - b.y) * (a.y - b.y) <= limit * limit
@@ -62,6 +63,10 @@ pub spec fn will_be_ready(member: Hippo, her: Hygienist) -> Bool {
     :yawning(0..=8) => member.mood is :calm and member.yawns_left == 10
     else => true
   }
+}
+
+pub spec fn is_on_stop(errand: Errand, her: Hygienist, stops: [Stop]) -> Bool {
+  her.stops_done < stops.size and stops[her.stops_done].errand == errand
 }
 
 // The way from one spot to another, going first across the lake and then down it.
