@@ -8,6 +8,7 @@ import ./crowd
 import ./hippo { Hippo }
 import ./hippo_art { Pose }
 import ./night { Night }
+import ./route { Stop }
 import ./washes
 
 // What a picture needs to know about a hippo, beyond what the night does.
@@ -16,8 +17,8 @@ data Look { pose: Pose, afloat: F32 = 1, yawned_at: Size? = none }
 pub type Film { night: Night, looks: List<Look>, boat: Boat, camera: Camera, tick: Size = 0 }
   claim @looks.size == @night.hippos.size
 
-pub fn Film.new(seed: Int, style: camera.Style) -> Film uses nothing {
-  night = Night.new(seed)
+pub fn Film.new(seed: Int, style: camera.Style, stops: [Stop] = []) -> Film uses nothing {
+  night = Night.new(seed, stops)
   looks = List.filled_by(night.hippos.size, index => {
     facing = direction((shading.random(index) * 360).to_radians())
     Look { pose: Pose { center: canvas.place(night.hippos[index].at), facing } }

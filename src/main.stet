@@ -6,6 +6,7 @@ import io
 import ./camera
 import ./canvas
 import ./film { Film }
+import ./route { Stop }
 
 // Paints a night on a lake of yawning hippos, as PPM frames to be played at 12 a second.
 data Options {
@@ -16,16 +17,24 @@ data Options {
   width: canvas.Width = 960,  // of each frame, in pixels
   // wide shows the whole lake, close follows her, and story does both
   camera: camera.Style = :story,
+  // a file of stops for her to keep, one to a line: "clean X Y" or "wake X Y", from 0 0 to 959 575
+  route: cli.File?,
 } where frames <= Int.max_value() - start, "--start and --frames add up to too much"
 
 type FrameCount = Int where it >= 1
 type FrameNumber = Int where it >= 0
 
-Options is cli.Cli { out as "-o --out FOLDER", camera as "--camera" }
+Options is cli.Cli {
+  out as "-o --out FOLDER", camera as "--camera", route as "--route FILE"
+}
 
-fn make_film(options: Options) {
+fn read_route(file: cli.File?) -> List<Stop> {
+  if file is some(given) { route.parse(io.read(given.path())) } else { [] }
+}
+
+fn make_film(options: Options, stops: [Stop]) {
   if options.out is some(folder) { io.make_folders(folder.path()) }
-  var film = Film.new(options.seed, options.camera)
+  var film = Film.new(options.seed, options.camera, stops)
   for _ in 0..options.start { film.advance() }
   for number in options.start..options.start + options.frames {
     frame = film.frame(options.width)
@@ -46,6 +55,7 @@ fn main() -> u8 {
     return cli.report(cli.invalid("hippos", "give --out a folder, or pipe the frames to a player"))
   }
 
-  make_film(options) catch e { return io.report(1, "hippos: {e}") }
+  stops = read_route(options.route) catch e { return io.report(2, "hippos: {e}") }
+  make_film(options, stops) catch e { return io.report(1, "hippos: {e}") }
   0
 }

@@ -1,5 +1,5 @@
 // These tests run the real main on a simulated machine.
-import server/scenarios { CommandResult, read_file_bytes, run_command }
+import server/scenarios { CommandResult, read_file_bytes, run_command, write_file }
 
 fn with_tool(scene: fn()) {
   scenarios.run(main, autostart: false, files: [("taken", "")], scene)
@@ -21,8 +21,14 @@ test "frames are saved under their numbers, and are the same wherever the run st
   })
 }
 
-fn frame_of(seed: Int, style: camera.Style, number: Int, width: canvas.Width) -> List<u8> {
-  var film = Film.new(seed, style)
+fn frame_of(
+  seed: Int,
+  style: camera.Style,
+  number: Int,
+  width: canvas.Width,
+  plan: Str = "",
+) -> List<u8> {
+  var film = Film.new(seed, style, route.parse(plan))
   for _ in 0..number { film.advance() }
   film.frame(width)
 }
@@ -83,5 +89,29 @@ test "a folder that can't be made is reported" with scenarios {
   with_tool(() => {
     failed = run_command("--out taken")
     expect failed.exit_code == 1 and failed.stderr.starts_with("hippos: \"taken\"")
+  })
+}
+
+test "a route reaches the frames, and one with no stops changes nothing" with scenarios {
+  with_tool(() => {
+    (plan, has_stops) = each(("wake 0 0\n", true), ("# no stops yet\n\n", false))
+    write_file("route.txt", plan)
+    expect run_command("--route route.txt --out a --width 50 --start 70 --frames 1")
+      == CommandResult {}
+    frame = read_file_bytes("a/00070.ppm") else panic("the frame is missing")
+    expect frame == frame_of(1, :story, 70, 50, plan)
+    expect (frame != frame_of(1, :story, 70, 50)) == has_stops
+  })
+}
+
+test "a route that's wrong or can't be read is named, and nothing is printed or saved"
+    with scenarios {
+  with_tool(() => {
+    write_file("route.txt", "# the east shore\nclean 959 288\nclean 960 288\n")
+    (file, named) = each(("route.txt", "line 3"), ("missing.txt", "missing.txt"))
+    output = each("", "--out a")
+    refused = run_command("--route {file} --frames 1 --width 16 {output}")
+    expect refused.exit_code == 2 and refused.stdout == "" and refused.stderr.contains(named)
+    expect read_file_bytes("a/00000.ppm") is none
   })
 }

@@ -10,6 +10,12 @@ pub data Stop { errand: Errand, place: Place }
 
 pub data BadLine { number: Int }
 
+pub BadLine is Shown {
+  fn text(self) -> LogLine {
+    "line {@number} of the route: expected clean or wake, and a whole X Y from 0 0 to 959 575"
+  }
+}
+
 const blanks = ascii_set(" \t")
 
 pub fn parse(file: [u8]) -> List<Stop> {

@@ -20,5 +20,15 @@ if [ -w /dev/full ]; then
   grep -q '^hippos: ' err
 fi
 
+# A route can come from a pipe, and one with no stops changes no frame.
+echo '# no stops' | "$PROGRAM" --width 100 --route /dev/stdin | cmp - night.ppm
+
+# A folder isn't a route, and no folder is made for a film that's refused.
+code=0
+"$PROGRAM" --route frames --out unmade 2> err || code=$?
+test "$code" -eq 2
+grep -q frames err
+test ! -e unmade
+
 # The widest frame is whole.
 test "$("$PROGRAM" --width 16384 --start 350 --frames 1 | wc -c)" -eq $((18 + 16384 * 9830 * 3))
