@@ -9,6 +9,10 @@ pub const rows = lake.height / pixel_size
 
 pub data Place { x: u16, y: u16 }
 
+pub Place is Shown {
+  fn text(self) -> Text { "{@x} {@y}" }
+}
+
 pub fn of(spot: Spot) -> Place {
   Place { x: u16(spot.x / pixel_size), y: u16(spot.y / pixel_size) }
 }
