@@ -14,7 +14,13 @@ import ./washes
 // What a picture needs to know about a hippo, beyond what the night does.
 data Look { pose: Pose, afloat: F32 = 1, yawned_at: Size? = none }
 
-pub type Film { night: Night, looks: List<Look>, boat: Boat, camera: Camera, tick: Size = 0 }
+pub type Film {
+  pub readonly night: Night,
+  looks: List<Look>,
+  boat: Boat,
+  camera: Camera,
+  tick: Size = 0,
+}
   claim @looks.size == @night.hippos.size
 
 pub fn Film.new(seed: Int, style: camera.Style, stops: [Stop] = []) -> Film uses nothing {

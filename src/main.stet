@@ -5,6 +5,7 @@ import cli
 import io
 import ./camera
 import ./canvas
+import ./diary
 import ./film { Film }
 import ./route { Stop }
 
@@ -19,6 +20,7 @@ data Options {
   camera: camera.Style = :story,
   // a file of stops for her to keep, one to a line: "clean X Y" or "wake X Y", from 0 0 to 959 575
   route: cli.File?,
+  diary: Bool,  // print what happens in the frames, in place of the pictures
 } where frames <= Int.max_value() - start, "--start and --frames add up to too much"
 
 type FrameCount = Int where it >= 1
@@ -34,24 +36,32 @@ fn read_route(file: cli.File?) -> List<Stop> {
 
 fn make_film(options: Options, stops: [Stop]) {
   if options.out is some(folder) { io.make_folders(folder.path()) }
-  var film = Film.new(options.seed, options.camera, stops)
-  for _ in 0..options.start { film.advance() }
-  for number in options.start..options.start + options.frames {
-    frame = film.frame(options.width)
-    if options.out is some(folder) {
-      // A frame can be painted again, so it isn't worth waiting for the disk.
-      io.save("{folder.path()}/{number.zero_pad(5)}.ppm", frame, durable: false)
-    } else {
-      io.write_stdout(frame)
+  var film = Film.new(options.seed, options.camera, stops), done_before = 0
+  for number in 0..options.start + options.frames {
+    if number >= options.start {
+      write_frame(options, film, number)
+      if options.diary {
+        io.write_stdout(diary.lines(number, film.night, done_before))
+      }
     }
 
+    done_before = film.night.her.stops_done
     film.advance()
+  }
+}
+
+fn write_frame(options: Options, film: Film, number: Int) {
+  if options.out is some(folder) {
+    // A frame can be painted again, so it isn't worth waiting for the disk.
+    io.save("{folder.path()}/{number.zero_pad(5)}.ppm", film.frame(options.width), durable: false)
+  } else if not options.diary {
+    io.write_stdout(film.frame(options.width))
   }
 }
 
 fn main() -> u8 {
   options = cli.read<Options>("hippos") catch e { return cli.report(e) }
-  if options.out is none and Terminal.is_terminal(:output) {
+  if options.out is none and not options.diary and Terminal.is_terminal(:output) {
     return cli.report(cli.invalid("hippos", "give --out a folder, or pipe the frames to a player"))
   }
 

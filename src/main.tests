@@ -109,9 +109,169 @@ test "a route that's wrong or can't be read is named, and nothing is printed or 
   with_tool(() => {
     write_file("route.txt", "# the east shore\nclean 959 288\nclean 960 288\n")
     (file, named) = each(("route.txt", "line 3"), ("missing.txt", "missing.txt"))
-    output = each("", "--out a")
-    refused = run_command("--route {file} --frames 1 --width 16 {output}")
+    output = each("", "--out a", "--diary")
+    refused = run_command("--route {file} --frames 60 --width 16 {output}")
     expect refused.exit_code == 2 and refused.stdout == "" and refused.stderr.contains(named)
     expect read_file_bytes("a/00000.ppm") is none
+  })
+}
+
+// Expects the command to print this diary, given this route in route.txt.
+fn check_diary(options: Str, plan: Str, expected: Str) {
+  with_tool(() => {
+    write_file("route.txt", plan)
+    expect run_command(options) == CommandResult { stdout: "{expected}\n" }
+  })
+}
+
+test "the default night's diary" with scenarios {
+  expected = """
+    52 yawn 513 316
+    67 tooth 1 513 316
+    70 tooth 2 513 316
+    73 tooth 3 513 316
+    184 still 801
+    214 yawn 513 316
+    229 tooth 4 513 316
+    273 tooth 1 376 134
+    276 tooth 2 376 134
+    277 circles 428 185
+    279 tooth 3 376 134
+    313 tooth 4 376 134
+    355 tooth 1 553 290
+    358 tooth 2 553 290
+    361 tooth 3 553 290
+    396 tooth 4 553 290
+    435 tooth 1 327 359
+    438 tooth 2 327 359
+    441 tooth 3 327 359
+    481 tooth 4 327 359
+    519 tooth 1 556 271
+    522 tooth 2 556 271
+    525 tooth 3 556 271
+    567 tooth 4 556 271
+    650 still 7931
+    680 yawn 493 486
+    695 tooth 1 493 486
+    698 tooth 2 493 486
+    701 tooth 3 493 486
+    """
+  check_diary("--diary", "", expected)
+}
+
+test "a diary from --start, on a route with no stops" with scenarios {
+  expected = """
+    184 still 801
+    214 yawn 513 316
+    229 tooth 4 513 316
+    273 tooth 1 376 134
+    276 tooth 2 376 134
+    277 circles 428 185
+    """
+  check_diary("--diary --route route.txt --start 184 --frames 94", "# no stops yet\n\n", expected)
+}
+
+test "the diary of three wake stops, two of them at the shore" with scenarios {
+  expected = """
+    50 yawn 480 288
+    62 done 1
+    187 still 801
+    217 yawn 88 105
+    229 done 2
+    454 still 801
+    484 yawn 874 464
+    496 done 3
+    558 tooth 1 657 363
+    561 tooth 2 657 363
+    562 circles 738 357
+    """
+  check_diary(
+    "--diary --route route.txt --frames 563",
+    "# rings only\r\nwake 480 288\r\n\r\n  wake\t0 0\r\nwake 959 575",
+    expected,
+  )
+}
+
+test "a diary beside saved frames, whose places ignore the camera and the width" with scenarios {
+  expected = """
+    52 yawn 104 282
+    64 done 1
+    159 tooth 1 480 288
+    162 tooth 2 480 288
+    163 circles 412 309
+    165 tooth 3 480 288
+    201 tooth 4 480 288
+    201 done 2
+    243 tooth 1 708 200
+    246 tooth 2 708 200
+    249 tooth 3 708 200
+    283 tooth 4 708 200
+    283 done 3
+    317 tooth 1 573 393
+    """
+  check_diary(
+    "--diary --route route.txt --seed 7 --frames 320 --camera close --width 16 --out frames",
+    "wake 100 288\nclean 480 288\nclean 700 200\n",
+    expected,
+  )
+}
+
+test "the diary of a route that names hippos twice running" with scenarios {
+  expected = """
+    50 yawn 480 288
+    65 tooth 1 480 288
+    68 tooth 2 480 288
+    71 tooth 3 480 288
+    177 still 801
+    207 yawn 480 288
+    222 tooth 4 480 288
+    222 done 1
+    225 tooth 1 480 288
+    228 tooth 2 480 288
+    327 still 801
+    357 yawn 480 288
+    372 tooth 3 480 288
+    375 tooth 4 480 288
+    375 done 2
+    478 still 801
+    508 yawn 203 205
+    520 done 3
+    523 tooth 1 203 205
+    526 tooth 2 203 205
+    529 tooth 3 203 205
+    """
+  check_diary(
+    "--diary --route route.txt --frames 680",
+    "clean 480 288\nclean 480 288\nwake 200 200\nclean 200 200\n",
+    expected,
+  )
+}
+
+test "the diary of a stop that's equally near to two hippos" with scenarios {
+  expected = """
+    54 yawn 518 284
+    69 tooth 1 518 284
+    """
+  check_diary("--diary --route route.txt --frames 70", "clean 507 286\n", expected)
+}
+
+test "--start only hides earlier lines, even on the frame of a line" with scenarios {
+  with_tool(() => {
+    write_file("route.txt", "wake 100 288\nclean 480 288\n")
+    (start, line) = each((64, "64 done 1\n"), (65, ""), (163, "163 circles 412 309\n"), (164, ""))
+    expect run_command("--diary --route route.txt --seed 7 --start {start} --frames 1")
+      == CommandResult { stdout: line }
+  })
+}
+
+test "the diary may go to a terminal, and changes no frame that's saved" with scenarios {
+  with_tool(() => {
+    told = run_command("--diary --start 52 --frames 1", has_terminal: true)
+    expect told.exit_code == 0 and told.stdout.trim() == "52 yawn 513 316"
+
+    expect run_command("--diary --start 52 --frames 2 --width 50 --out a")
+      == CommandResult { stdout: "52 yawn 513 316\n" }
+    expect read_file_bytes("a/00052.ppm") == frame_of(1, :story, 52, 50)
+    expect read_file_bytes("a/00053.ppm") == frame_of(1, :story, 53, 50)
   })
 }

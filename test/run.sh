@@ -14,11 +14,21 @@ test "$("$PROGRAM" --frames 1 | wc -c)" -eq $((15 + 960 * 576 * 3))
 
 # A full disk is reported.
 if [ -w /dev/full ]; then
-  code=0
-  "$PROGRAM" --width 100 > /dev/full 2> err || code=$?
-  test "$code" -eq 1
-  grep -q '^hippos: ' err
+  for option in --width=100 --diary; do
+    code=0
+    "$PROGRAM" "$option" > /dev/full 2> err || code=$?
+    test "$code" -eq 1
+    grep -q '^hippos: ' err
+  done
 fi
+
+# So is a diary whose reader has gone.
+{ "$PROGRAM" --diary --frames 100000 2> err || echo $? > code; } | head -n 1 > first
+test "$(cat first) $(cat code)" = "52 yawn 513 316 1"
+
+# A very long route is read, and she sets out on it.
+yes 'wake 480 288' | head -n 1000000 > long.txt
+test "$("$PROGRAM" --diary --route long.txt --frames 63 | tail -n 1)" = "62 done 1"
 
 # A route can come from a pipe, and one with no stops changes no frame.
 echo '# no stops' | "$PROGRAM" --width 100 --route /dev/stdin | cmp - night.ppm
