@@ -31,6 +31,9 @@ pub fn Boat.follow(edit self, at: Vec2, patient: Vec2) {
 
 pub fn Boat.keel(self) -> Line { Line { from: @pose.to_lake(stern), to: @pose.center } }
 
+// Her keel, carried on as far forward as her brush lies when it's idle.
+pub fn Boat.long_keel(self) -> Line { Line { ..@keel(), to: @pose.to_lake(vec2(idle_brush.x, 0)) } }
+
 pub fn Boat.arm(self, brush: Vec2) -> Line { Line { from: @pose.to_lake(shoulder), to: brush } }
 
 // Where the head of her brush is. `tooth` is the place of the tooth that she's working on.

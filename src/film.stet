@@ -61,10 +61,11 @@ fn Film.yawners(self) -> List<Vec2> {
   places
 }
 
-// Her patient makes room first, since where it lies decides where her arm is.
+// Her patient makes room first, since where it lies decides where her arm is. A route can
+// name one that's right under the bow, and that mustn't yawn around her brush while it's idle.
 fn Film.make_room(edit self) {
   patient = @night.her.patient
-  @looks[patient].pose.center = @boat.keel().push_aside(@looks[patient].pose.center)
+  @looks[patient].pose.center = @boat.long_keel().push_aside(@looks[patient].pose.center)
 
   var places = @looks.map(look => look.pose.center)
   homes = @night.hippos.map(member => canvas.place(member.at))

@@ -4,8 +4,8 @@ import ./viewer { Picture, is_pink }
 
 const test_width = 480
 
-fn film_at(tick: Int, style: camera.Style = :wide, seed: Int = 1) -> Film {
-  var film = Film.new(seed, style)
+fn film_at(tick: Int, style: camera.Style = :wide, seed: Int = 1, plan: Str = "") -> Film {
+  var film = Film.new(seed, style, route.parse(plan))
   for _ in 0..tick { film.advance() }
   film
 }
@@ -88,24 +88,37 @@ test "in the film, a ring's paint dries from rose to violet behind it" {
   expect wet.r > wet.b > wet.g and drying.b > drying.r > drying.g
 }
 
+fn Film.check_brush(self) {
+  brush = @brush_place()
+  is_brushing = @night.her.task is :brushing(_)
+  for index, member in @night.hippos {
+    distance = (brush - @looks[index].pose.center).length()
+    if index == @night.her.patient {
+      expect (distance < 55 * hippo_art.gape(member.mood)) == is_brushing
+    } else if not is_open(member) and not is_brushing {
+      expect distance > 44  // That's as far as a shut snout, or a half-open mouth, extends.
+    }
+  }
+}
+
 test "her brush is drawn in the mouth while she works, and never near one that's closing" {
   var film = Film.new(each(1, 2), :wide), strokes = 0
   for _ in 0..720 {
     film.advance()
-    brush = film.brush_place()
-    for index, member in film.night.hippos {
-      distance = (brush - film.looks[index].pose.center).length()
-      if index == film.night.her.patient {
-        is_brushing = film.night.her.task is :brushing(_)
-        expect (distance < 55 * hippo_art.gape(member.mood)) == is_brushing
-        if is_brushing { strokes += 1 }
-      } else if not is_open(member) and film.night.her.task is not :brushing(_) {
-        expect distance > 44  // That's as far as a shut snout, or a half-open mouth, extends.
-      }
-    }
+    film.check_brush()
+    if film.night.her.task is :brushing(_) { strokes += 1 }
   }
 
   expect strokes >= 40
+}
+
+test "her idle brush stays out of the mouth of a patient that's right beside the boat" {
+  plan = "wake 0 104\nclean 0 131\nclean 33 113\nwake 68 147"
+  var film = film_at(590, seed: 97, plan: plan)
+  for _ in 0..20 {
+    film.advance()
+    film.check_brush()
+  }
 }
 
 // Her green sleeve and the brush's blue handle are the only cool, bright things on the lake.
