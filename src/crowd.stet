@@ -1,5 +1,5 @@
 // How hippos make room for her boat, her arm and each other. It only changes where they're drawn.
-import shading { Vec2, sqrt, vec2 }
+import shading { Vec2, direction, sqrt, vec2 }
 import ./lake
 
 // An open mouth extends 60 from the middle of its hippo.
@@ -7,7 +7,11 @@ const clearance: F32 = 68   // from the middle of a hippo to her keel or her arm
 const elbow_room: F32 = 80  // from the middle of a hippo to that of another
 
 const slack: F32 = 0.5  // A hippo puts up with this much crowding, so that the shoving dies down.
-const most_turns = 10_000  // The worst crush in a million frames took fewer than 200.
+const most_turns = 100_000
+
+// A hippo that's pushed back onto a line this often in one frame is wedged. With no route, the
+// worst crush in a million frames took fewer turns than this in all.
+const patience = 200
 
 // Two hippos that are both this near to where they belong can't be crowding each other.
 const near_home = (F32(lake.spacing) - elbow_room) / 2
@@ -34,6 +38,34 @@ fn way_out(place: Vec2, neighbor: Vec2) -> Vec2? {
   (away.normalize() else vec2(0, 1)) * elbow_room - away
 }
 
+fn is_clear(place: Vec2, lines: [Line]) -> Bool {
+  lines.all(line => line.push_aside(place) == place)
+}
+
+// Searches outward in circles.
+fn nearest_room(place: Vec2, has_room: fn(Vec2) -> Bool) -> Vec2 {
+  for radius in 0..lake.width by 4 {
+    for degrees in 0..360 by 10 {
+      spot = place + direction(F32(degrees).to_radians()) * F32(radius)
+      if has_room(spot) { return spot }
+    }
+  }
+
+  panic("there's always open water by the shore")
+}
+
+// A wedged hippo dives, and comes up in the nearest gap. It may still have to shove its new
+// neighbors, but not her patient, which wouldn't give way.
+fn gap_for(wedged: Size, places: [Vec2], patient: Size, lines: [Line]) -> Vec2 {
+  require wedged < places.size and patient < places.size
+
+  nearest_room(places[wedged], spot => {
+    is_clear(spot, lines)
+      and way_out(spot, places[patient]) is none
+      and places.all(other => (other - spot).length() >= elbow_room / 2)
+  })
+}
+
 // Shoves hippos clear of the lines and of each other, apart from her patient, which stays put.
 pub fn make_room(edit places: [Vec2], homes: [Vec2], patient: Size, lines: [Line]) {
   require homes.size == places.size and patient < places.size
@@ -41,18 +73,20 @@ pub fn make_room(edit places: [Vec2], homes: [Vec2], patient: Size, lines: [Line
   var unsettled = Deque<Size>()
   for index, place in places {
     is_astray = (place - homes[index]).length() > near_home
-    if is_astray or lines.any(line => line.push_aside(place) != place) {
-      unsettled.push_back(index)
-    }
+    if is_astray or not is_clear(place, lines) { unsettled.push_back(index) }
   }
 
+  var pushes = List.filled(places.size, 0)
   for _ in 0..most_turns {
     invariant every waiting in unsettled { waiting < places.size }
 
     index = unsettled.pop_front() else return
     before = places[index]
-    if index != patient {
+    is_in_the_way = index != patient and not is_clear(before, lines)
+    if is_in_the_way {
       for line in lines { places[index] = line.push_aside(places[index]) }
+      pushes[index] = (pushes[index] + 1) % patience
+      if pushes[index] == 0 { places[index] = gap_for(index, places, patient, lines) }
     }
 
     for other in 0..places.size {
@@ -64,6 +98,6 @@ pub fn make_room(edit places: [Vec2], homes: [Vec2], patient: Size, lines: [Line
       unsettled.push_back(other)
     }
 
-    if places[index] != before { unsettled.push_back(index) }
+    if is_in_the_way or places[index] != before { unsettled.push_back(index) }
   }
 }

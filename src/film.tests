@@ -206,6 +206,10 @@ test "on any lake, each hippo is drawn clear of the others, her boat and her arm
   }
 }
 
+test "a hippo that's wedged between the boat and her new patient gets clear of her arm" {
+  film_at(604, seed: 143, plan: "clean 0 245\nclean 32 217\nclean 0 229").check_room()
+}
+
 // Her own mouth is a deeper red than her skin, her hair or the planks.
 fn Film.her_gape(self, picture: Picture) -> Int {
   seat = canvas.place(@night.her.at)
