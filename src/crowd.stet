@@ -1,5 +1,6 @@
 // How hippos make room for her boat, her arm and each other. It only changes where they're drawn.
 import shading { Vec2, direction, sqrt, vec2 }
+import ./hippo_art { mouth_radius }
 import ./lake
 
 // An open mouth extends 60 from the middle of its hippo.
@@ -9,7 +10,7 @@ const elbow_room: F32 = 80  // from the middle of a hippo to that of another
 const slack: F32 = 0.5  // A hippo puts up with this much crowding, so that the shoving dies down.
 const most_turns = 100_000
 
-// A hippo that's pushed back onto a line this often in one frame is wedged. With no route, the
+// A hippo that's in the way this often in one frame is wedged. With no route, the
 // worst crush in a million frames took fewer turns than this in all.
 const patience = 200
 
@@ -38,8 +39,14 @@ fn way_out(place: Vec2, neighbor: Vec2) -> Vec2? {
   (away.normalize() else vec2(0, 1)) * elbow_room - away
 }
 
+// A hippo that's shoved toward the shore stops while the wide picture can still show all its mouth.
+fn keep_in_picture(place: Vec2) -> Vec2 {
+  margin = vec2(mouth_radius, mouth_radius)
+  place.max(margin).min(vec2(F32(lake.width), F32(lake.height)) - margin)
+}
+
 fn is_clear(place: Vec2, lines: [Line]) -> Bool {
-  lines.all(line => line.push_aside(place) == place)
+  keep_in_picture(place) == place and lines.all(line => line.push_aside(place) == place)
 }
 
 // Searches outward in circles.
@@ -54,6 +61,11 @@ fn nearest_room(place: Vec2, has_room: fn(Vec2) -> Bool) -> Vec2 {
   panic("there's always open water by the shore")
 }
 
+// Where her patient goes to make room for the boat. It gives way to nothing else but the shore.
+pub fn room_for_patient(place: Vec2, keel: Line) -> Vec2 {
+  nearest_room(keel.push_aside(place), spot => is_clear(spot, [keel]))
+}
+
 // A wedged hippo dives, and comes up in the nearest gap. It may still have to shove its new
 // neighbors, but not her patient, which wouldn't give way.
 fn gap_for(wedged: Size, places: [Vec2], patient: Size, lines: [Line]) -> Vec2 {
@@ -66,7 +78,8 @@ fn gap_for(wedged: Size, places: [Vec2], patient: Size, lines: [Line]) -> Vec2 {
   })
 }
 
-// Shoves hippos clear of the lines and of each other, apart from her patient, which stays put.
+// Shoves hippos clear of the lines, the edges of the picture and each other, apart from her
+// patient, which stays put.
 pub fn make_room(edit places: [Vec2], homes: [Vec2], patient: Size, lines: [Line]) {
   require homes.size == places.size and patient < places.size
 
@@ -85,6 +98,7 @@ pub fn make_room(edit places: [Vec2], homes: [Vec2], patient: Size, lines: [Line
     is_in_the_way = index != patient and not is_clear(before, lines)
     if is_in_the_way {
       for line in lines { places[index] = line.push_aside(places[index]) }
+      places[index] = keep_in_picture(places[index])
       pushes[index] = (pushes[index] + 1) % patience
       if pushes[index] == 0 { places[index] = gap_for(index, places, patient, lines) }
     }

@@ -7,12 +7,24 @@ test "a hippo dead ahead of the bow moves aside, and isn't carried along" {
 }
 
 test "hippos that lie exactly on top of each other part, and her patient stays put" {
-  homes = [vec2(100, 0), vec2(100, 100), vec2(100, -100), vec2(200, 0)]
+  seat = vec2(2400, 1440)
+  afloat = Line { from: seat + keel.from, to: seat }
+  homes = [vec2(100, 0), vec2(100, 100), vec2(100, -100), vec2(200, 0)].map(home => seat + home)
   var places = List.filled(4, homes[0])
-  make_room(edit places, homes, 0, [keel])
+  make_room(edit places, homes, 0, [afloat])
   expect places[0] == homes[0]
   for place in places {
-    expect keel.push_aside(place) == place
+    expect afloat.push_aside(place) == place
     expect places.count(other => (other - place).length() < 79) == 1
   }
+}
+
+test "a hippo between the boat and the edge of the picture goes round to where there's room" {
+  inshore = Line { from: vec2(2328, 110), to: vec2(2400, 110) }
+  squeezed = vec2(2364, 100)
+  var places = [vec2(2400, 1440), squeezed]
+  make_room(edit places, [places[0], squeezed], 0, [inshore])
+  place = each(places[1], room_for_patient(squeezed, inshore))
+  expect place.y >= 66 and inshore.push_aside(place) == place
+  expect (place - squeezed).length() < 120
 }

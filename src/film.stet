@@ -65,7 +65,8 @@ fn Film.yawners(self) -> List<Vec2> {
 // name one that's right under the bow, and that mustn't yawn around her brush while it's idle.
 fn Film.make_room(edit self) {
   patient = @night.her.patient
-  @looks[patient].pose.center = @boat.long_keel().push_aside(@looks[patient].pose.center)
+  @looks[patient].pose.center =
+    crowd.room_for_patient(@looks[patient].pose.center, @boat.long_keel())
 
   var places = @looks.map(look => look.pose.center)
   homes = @night.hippos.map(member => canvas.place(member.at))

@@ -249,6 +249,35 @@ test "the story shows the yawns that a gleam starts near the edge of its view" {
   }
 }
 
+fn Film.check_view(self) {
+  view = @camera.view()
+  for index, member in @night.hippos {
+    if not member.is_yawning() { continue }
+
+    // A mouth extends 60 from the middle of its hippo.
+    farthest = (@looks[index].pose.center - view.center).abs() + 60
+    expect farthest.x < 2400 / view.zoom and farthest.y < 1440 / view.zoom
+  }
+}
+
+test "at the shore, the boat doesn't push a yawning hippo out of the picture" {
+  plan = """
+    clean 171 0
+    wake 161 22
+    clean 192 16
+    clean 959 372
+    clean 954 365
+    clean 945 348
+    clean 928 375
+    """
+  var film = film_at(1168, each(camera.Style.wide, :story), 126, plan)
+  for _ in 0..12 {
+    film.advance()
+    film.check_view()
+    film.check_room()
+  }
+}
+
 test "on any lake, the story shows the whole of every yawn, wherever it's drawn" (seed: Int) {
   set_time_limit(120s)
   var film = Film.new(seed, :story)
@@ -256,14 +285,7 @@ test "on any lake, the story shows the whole of every yawn, wherever it's drawn"
   // That takes in two of her yawns, and the camera's drawing back from each.
   for _ in 0..290 {
     film.advance()
-    view = film.camera.view()
-    for index, member in film.night.hippos {
-      if not member.is_yawning() { continue }
-
-      // A mouth extends 60 from the middle of its hippo.
-      farthest = (film.looks[index].pose.center - view.center).abs() + 60
-      expect farthest.x < 2400 / view.zoom and farthest.y < 1440 / view.zoom
-    }
+    film.check_view()
   }
 }
 
