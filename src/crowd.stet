@@ -1,6 +1,7 @@
 // How hippos make room for her boat, her arm and each other. It only changes where they're drawn.
 import shading { Vec2, direction, sqrt, vec2 }
 import ./hippo_art { mouth_radius }
+import ./hygienist
 import ./lake
 
 // An open mouth extends 60 from the middle of its hippo.
@@ -13,6 +14,9 @@ const most_turns = 100_000
 // A hippo that's in the way this often in one frame is wedged. With no route, the
 // worst crush in a million frames took fewer turns than this in all.
 const patience = 200
+
+const leash: F32 = 195  // how far from where it belongs the boat may sweep a hippo
+const her_reach = F32(hygienist.arm_length) + 10
 
 // Two hippos that are both this near to where they belong can't be crowding each other.
 const near_home = (F32(lake.spacing) - elbow_room) / 2
@@ -61,17 +65,20 @@ fn nearest_room(place: Vec2, has_room: fn(Vec2) -> Bool) -> Vec2 {
   panic("there's always open water by the shore")
 }
 
-// Where her patient goes to make room for the boat. It gives way to nothing else but the shore.
-pub fn room_for_patient(place: Vec2, keel: Line) -> Vec2 {
-  nearest_room(keel.push_aside(place), spot => is_clear(spot, [keel]))
+// Where her patient goes to make room for the boat. `seat` is where she sits, once she has moored.
+pub fn room_for_patient(place: Vec2, home: Vec2, keel: Line, seat: Vec2?) -> Vec2 {
+  nearest_room(keel.push_aside(place), spot => {
+    is_out_of_reach = seat is some(her) and (spot - her).length() > her_reach
+    is_clear(spot, [keel]) and (spot - home).length() <= leash and not is_out_of_reach
+  })
 }
 
-// A wedged hippo dives, and comes up in the nearest gap. It may still have to shove its new
-// neighbors, but not her patient, which wouldn't give way.
-fn gap_for(wedged: Size, places: [Vec2], patient: Size, lines: [Line]) -> Vec2 {
-  require wedged < places.size and patient < places.size
+// A hippo that's wedged or swept away dives, and comes up in the gap that's nearest its home. It
+// may still have to shove its new neighbors, but not her patient, which wouldn't give way.
+fn gap_near(home: Vec2, places: [Vec2], patient: Size, lines: [Line]) -> Vec2 {
+  require patient < places.size
 
-  nearest_room(places[wedged], spot => {
+  nearest_room(home, spot => {
     is_clear(spot, lines)
       and way_out(spot, places[patient]) is none
       and places.all(other => (other - spot).length() >= elbow_room / 2)
@@ -80,7 +87,13 @@ fn gap_for(wedged: Size, places: [Vec2], patient: Size, lines: [Line]) -> Vec2 {
 
 // Shoves hippos clear of the lines, the edges of the picture and each other, apart from her
 // patient, which stays put.
-pub fn make_room(edit places: [Vec2], homes: [Vec2], patient: Size, lines: [Line]) {
+pub fn make_room(
+  edit places: [Vec2],
+  homes: [Vec2],
+  patient: Size,
+  lines: [Line],
+  is_leashed: Bool = true,
+) {
   require homes.size == places.size and patient < places.size
 
   var unsettled = Deque<Size>()
@@ -100,7 +113,13 @@ pub fn make_room(edit places: [Vec2], homes: [Vec2], patient: Size, lines: [Line
       for line in lines { places[index] = line.push_aside(places[index]) }
       places[index] = keep_in_picture(places[index])
       pushes[index] = (pushes[index] + 1) % patience
-      if pushes[index] == 0 { places[index] = gap_for(index, places, patient, lines) }
+      if pushes[index] == 0 {
+        places[index] = gap_near(homes[index], places, patient, lines)
+      }
+    }
+
+    if is_leashed and index != patient and (places[index] - homes[index]).length() > leash {
+      places[index] = gap_near(homes[index], places, patient, lines)
     }
 
     for other in 0..places.size {

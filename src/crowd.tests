@@ -24,7 +24,19 @@ test "a hippo between the boat and the edge of the picture goes round to where t
   squeezed = vec2(2364, 100)
   var places = [vec2(2400, 1440), squeezed]
   make_room(edit places, [places[0], squeezed], 0, [inshore])
-  place = each(places[1], room_for_patient(squeezed, inshore))
+  place = each(places[1], room_for_patient(squeezed, squeezed, inshore, none))
   expect place.y >= 66 and inshore.push_aside(place) == place
   expect (place - squeezed).length() < 120
+}
+
+test "a hippo that has been swept far from home comes back, and her patient comes within reach" {
+  seat = vec2(2400, 1440)
+  afloat = Line { from: seat + keel.from, to: seat }
+  homes = [seat + vec2(90, 0), seat + vec2(0, -90)]
+  var places = [
+    room_for_patient(seat + vec2(0, 150), homes[0], afloat, seat),
+    seat + vec2(-90, 110),
+  ]
+  make_room(edit places, homes, 0, [afloat])
+  expect (places[0] - seat).length() <= 110 and places[1] == homes[1]
 }

@@ -65,12 +65,15 @@ fn Film.yawners(self) -> List<Vec2> {
 // name one that's right under the bow, and that mustn't yawn around her brush while it's idle.
 fn Film.make_room(edit self) {
   patient = @night.her.patient
-  @looks[patient].pose.center =
-    crowd.room_for_patient(@looks[patient].pose.center, @boat.long_keel())
-
   var places = @looks.map(look => look.pose.center)
   homes = @night.hippos.map(member => canvas.place(member.at))
-  crowd.make_room(edit places, homes, patient, [@boat.keel(), @boat.arm(@brush_place())])
+  seat = if @night.her.task is :rowing { none } else { some(@boat.pose.center) }
+  places[patient] = crowd.room_for_patient(places[patient], homes[patient], @boat.long_keel(), seat)
+  @looks[patient].pose.center = places[patient]
+
+  // With no stops, the leash would very rarely be pulled, and those films mustn't change.
+  lines = [@boat.keel(), @boat.arm(@brush_place())]
+  crowd.make_room(edit places, homes, patient, lines, is_leashed: not @night.stops.is_empty())
   for index, place in places { @looks[index].pose.center = place }
 }
 

@@ -1,5 +1,6 @@
 import shading { Rgb, Vec2 }
 import ./canvas { View }
+import ./lake
 import ./viewer { Picture, is_pink }
 
 const test_width = 480
@@ -208,6 +209,48 @@ test "on any lake, each hippo is drawn clear of the others, her boat and her arm
 
 test "a hippo that's wedged between the boat and her new patient gets clear of her arm" {
   film_at(604, seed: 143, plan: "clean 0 245\nclean 32 217\nclean 0 229").check_room()
+}
+
+// A stop that's `across` and `down` from the last, so that she often has to turn on the spot.
+data Hop { errand: route.Errand, across: Offset, down: Offset }
+type Offset = Int where -35 <= it <= 35
+
+fn route_from(start: lake.Spot, hops: [Hop]) -> Text {
+  var plan = "", x = start.x / 5, y = start.y / 5
+  for hop in hops {
+    x = (x + hop.across).clamp(0, 959)
+    y = (y + hop.down).clamp(0, 575)
+    plan.add("{hop.errand.name} {x} {y}\n")
+  }
+
+  plan
+}
+
+test "on any route, each mouth is in view and clear of the rest, and she works within reach" (
+  seed: Int,
+  start: lake.Spot,
+  hops: [Hop; 6],
+  is_story: Bool,
+) {
+  set_time_limit(120s)
+  var film = film_at(0, if is_story { :story } else { :wide }, seed, route_from(start, hops))
+  for _ in 0..450 {
+    film.check_room()
+    film.check_brush()
+    film.check_view()
+    expect (film.brush_place() - film.boat.pose.center).length() < 160
+    film.advance()
+  }
+}
+
+test "in each corner and on each shore, the story shows her yawn and the close camera her boat" {
+  (x, y) = each((0, 0), (480, 0), (959, 0), (0, 288), (959, 288), (0, 575), (480, 575), (959, 575))
+  style = each(camera.Style.story, :close)
+  var film = film_at(0, style, plan: "wake {x} {y}")
+  while film.night.her.task != :yawning(8) { film.advance() }
+  picture = film.picture()
+  expect picture.view.zoom == 4 and film.her_gape(picture) >= 10
+  expect picture.shows(film.boat.keel().from)
 }
 
 // Her own mouth is a deeper red than her skin, her hair or the planks.
