@@ -25,10 +25,20 @@ pub type Night {
   claim if @her.task is :yawning(age) and age > 8 {
     @hippos[@her.patient].mood is :yawning(caught) and caught == age - 9
   }
+  // Until her route is done, her patient is the hippo that her stop names.
+  claim @her.stops_done <= @stops.size
+  claim if @her.stops_done < @stops.size {
+    rules.is_nearest(@stops[@her.stops_done].place, @hippos[@her.patient].at, @hippos)
+  }
+  // She brushes nothing at a wake stop.
+  claim if rules.is_on_stop(:wake, @her, @stops) {
+    @her.task is not :brushing(_) and @her.tooth == 0
+  }
 
 pub fn Night.new(seed: Int, stops: [Stop] = []) -> Night {
   // No yawn or shine is there from the start, where a tick's claims couldn't account for it.
   claim every member in result.hippos { member.mood is :calm and member.teeth == [0; 4] }
+  claim result.stops == stops and result.her.stops_done == 0 and result.her.tooth == 0
 
   var rng = random.new(seed)
   hippos = lake.scatter(edit rng).map(at => Hippo { at })
@@ -46,6 +56,20 @@ pub fn Night.tick(edit self) {
 
   // Her yawn starts from its beginning, where Night's claim says that the lake is still.
   claim if @her.task is :yawning(age) { age == 0 or her.task == :yawning(age - 1) }
+
+  // It lasts for 12 ticks, and then she sets to work at once, unless she has only come to wake.
+  claim if her.task is :yawning(age) and age < 11 { @her.task == :yawning(age + 1) }
+  claim if her.task == :yawning(11) and not rules.is_on_stop(:wake, her, @stops) {
+    @her.task == :brushing(3)
+  }
+
+  // She takes the teeth in order, and the stops too, and leaves a stop just when it's done.
+  claim @her.tooth == if her.task is :brushing(1) { (her.tooth + 1) % 4 } else { her.tooth }
+  claim @stops == old @stops
+  claim @her.stops_done == her.stops_done + if rules.is_finishing_stop(her, @stops) { 1 } else { 0 }
+  claim @her.patient == her.patient
+    or rules.is_finishing_stop(her, @stops)
+    or (her.task == :brushing(1) and her.tooth == 3)
 
   // Every yawn is caught from one that the hippo can see.
   claim every member in @hippos {

@@ -1,6 +1,7 @@
 // Places, as routes and the diary name them: pixels of the wide picture at its default width.
 import ./hippo { Hippo }
 import ./lake { Spot }
+import ./rules
 
 const pixel_size = 5
 
@@ -22,7 +23,7 @@ pub fn Place.rank(self) -> (u16, u16) { (@y, @x) }
 
 pub fn Place.nearest_hippo(self, hippos: [Hippo]) -> Size {
   require hippos.size > 0
-  claim result < hippos.size
+  claim result < hippos.size and rules.is_nearest(self, hippos[result].at, hippos)
 
   hippos.find_min_by(member => (@distance_squared(of(member.at)), of(member.at).rank()))
     else panic("the herd isn't empty")

@@ -46,6 +46,24 @@ pub fn wait_for_her_yawn(edit night: Night) -> Int {
   }
 }
 
+// She finishes every stop in the end, and then turns to the next with its first tooth to come.
+pub fn finish_stop(edit night: Night) {
+  require night.her.stops_done < night.stops.size
+  claim never panics
+  claim terminates
+  claim night.stops == old night.stops
+  claim night.her.stops_done == old night.her.stops_done + 1 and night.her.tooth == 0
+
+  done = night.her.stops_done
+  loop {
+    invariant night.her.stops_done == done and night.stops == old night.stops
+    decreases (3 - night.her.tooth, stage(night), ticks_left_in_stage(night))
+
+    night.tick()
+    if night.her.stops_done != done { return }
+  }
+}
+
 // Without her work there are only rings. Plays a round among dull teeth, with nobody to clean them,
 // and returns how many times each hippo yawned.
 pub fn yawns_without_her(start: [Hippo], first: Size) -> List<Int> {

@@ -3,6 +3,7 @@
 import ./hippo { Hippo }
 import ./hygienist { Hygienist }
 import ./lake { Spot }
+import ./place { Place }
 import ./route { Errand, Stop }
 
 pub spec fn is_near(a: Spot, b: Spot, limit: Int) -> Bool {
@@ -67,6 +68,28 @@ pub spec fn will_be_ready(member: Hippo, her: Hygienist) -> Bool {
 
 pub spec fn is_on_stop(errand: Errand, her: Hygienist, stops: [Stop]) -> Bool {
   her.stops_done < stops.size and stops[her.stops_done].errand == errand
+}
+
+// Whether the stop that she's on will be done on the next tick.
+pub spec fn is_finishing_stop(her: Hygienist, stops: [Stop]) -> Bool {
+  (is_on_stop(:clean, her, stops) and her.task == :brushing(1) and her.tooth == 3)
+    or (is_on_stop(:wake, her, stops) and her.task == :yawning(11))
+}
+
+// The square of the distance in pixels, each of which is five across.
+pub spec fn pixels_apart(goal: Place, spot: Spot) -> Int {
+  (goal.x - spot.x / 5) * (goal.x - spot.x / 5) + (goal.y - spot.y / 5) * (goal.y - spot.y / 5)
+}
+
+// A tie goes to the smaller Y, and then the smaller X.
+pub spec fn is_no_farther(goal: Place, a: Spot, b: Spot) -> Bool {
+  pixels_apart(goal, a) < pixels_apart(goal, b)
+    or (pixels_apart(goal, a) == pixels_apart(goal, b)
+      and (a.y / 5 < b.y / 5 or (a.y / 5 == b.y / 5 and a.x / 5 <= b.x / 5)))
+}
+
+pub spec fn is_nearest(goal: Place, spot: Spot, hippos: [Hippo]) -> Bool {
+  every other in hippos { is_no_farther(goal, spot, other.at) }
 }
 
 // The way from one spot to another, going first across the lake and then down it.

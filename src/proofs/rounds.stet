@@ -1,5 +1,27 @@
-// Why dull teeth only ever make a ring.
+// Why she finishes every stop, and why dull teeth only ever make a ring.
 part of rounds
+
+// At worst, the lake has to fall still (3), and she has to start it again (2) and finish her yawn
+// (1), before she brushes a tooth (0) or is done with a wake stop. She never goes back a stage.
+spec fn stage(night: Night) -> Int {
+  match night.her.task {
+    :brushing(_) => 0
+    :yawning(9..=11) => 1
+    else => if rules.nobody_yawns(night.hippos) { 2 } else { 3 }
+  }
+}
+
+spec fn ticks_left_in_stage(night: Night) -> Int {
+  match night.her.task {
+    :brushing(left) => left
+    :yawning(age) if age >= 9 => 12 - age
+    else => if rules.nobody_yawns(night.hippos) {
+      rules.stillness_left(night.her, night.hippos)
+    } else {
+      rules.all_yawning_left(night.hippos)
+    }
+  }
+}
 
 // How many ticks ago this hippo began its one yawn, up to 26 when it has rested. Before that, -1.
 spec fn phase(member: Hippo) -> Int {
