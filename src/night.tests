@@ -146,3 +146,10 @@ test "a clean stop is done with the fourth tooth, even if they all still shine" 
   var night = night_on("clean 480 288\nclean 480 288\nwake 200 200")
   expect night.finish_route() == [222, 375, 520]
 }
+
+test "the README's route makes spirals before it's done" {
+  // The route is done on frame 281, but a spiral is only found once it has gone round twice.
+  night = night_on("wake 100 288\nclean 480 288\nclean 700 200")
+  spirals = keep_diary(night, 600, (edit _) => {}).spirals()
+  expect spirals.size >= 10 and spirals.any(((born, _)) => born < 281)
+}

@@ -9,6 +9,9 @@ test "$(head -n 3 night.ppm | tr '\n' ' ')" = "P6 100 60 255 "
 test "$(wc -c < night.ppm)" -eq $((720 * 18014))
 cat frames/*.ppm | cmp - night.ppm
 
+# It's the same night, byte for byte, as before there were routes.
+test "$(cksum < night.ppm)" = "1469265894 12970080"
+
 # A frame is 960 by 576 unless another width is asked for.
 test "$("$PROGRAM" --frames 1 | wc -c)" -eq $((15 + 960 * 576 * 3))
 
