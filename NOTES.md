@@ -25,7 +25,8 @@ These hold on any route, at the shore too.
 - She waits 30 ticks beside her patient on a still lake before she yawns.
 - A dull yawn is caught sooner by nearer hippos. It can't be caught in its first four ticks.
 - Hippos make room for her boat, her arm and each other, and then drift back. None is drawn on top
-  of another, and only her patient ever lies under her arm.
+  of another, and only her patient ever lies under her arm. None is pushed out of the `wide`
+  picture. One that's wedged, or on a route is swept two lengths away, jumps to a gap near its place.
 - Their making room is only paint, and so is the drifting mist. Neither changes who sees whom.
 - The `close` camera may crop out the yawn that a hippo caught. The other two never do.
 - Frames are never printed to a terminal. The command asks for `--out` or a pipe, and exits with 2.
