@@ -9,7 +9,8 @@ These hold on any route, at the shore too.
 1. Every yawn is caught from one that the hippo can see. Only the hygienist yawns unprompted.
 2. A hippo always rests before it yawns again.
 3. She works only in an open mouth beside her boat, and her arm is always out before it closes.
-4. Teeth gradually dull, and only her brush brightens them. Cleaner teeth are seen from farther away.
+4. Teeth gradually dull, and only her brush brightens them. Cleaner teeth are seen from farther
+   away.
 5. The lake always falls still in the end. Then, and only then, she starts it again with a yawn.
 6. Waves circle only once she has worked, though not in every round or on every route. Without her
    work there are only rings.
@@ -26,7 +27,8 @@ These hold on any route, at the shore too.
 - A dull yawn is caught sooner by nearer hippos. It can't be caught in its first four ticks.
 - Hippos make room for her boat, her arm and each other, and then drift back. None is drawn on top
   of another, and only her patient ever lies under her arm. None is pushed out of the `wide`
-  picture. One that's wedged, or on a route is swept two lengths away, jumps to a gap near its place.
+  picture. One that's wedged, or on a route is swept two lengths away, jumps to a gap near its
+  place.
 - Their making room is only paint, and so is the drifting mist. Neither changes who sees whom.
 - The `close` camera may crop out the yawn that a hippo caught. The other two never do.
 - Frames are never printed to a terminal. The command asks for `--out` or a pipe, and exits with 2.

@@ -40,7 +40,8 @@ near 220, grows into spirals by 350. The hippos have dozed off by 660, and she b
 ## Planning her rounds
 A place is `X Y`: a pixel of the `wide` picture at the default width, from `0 0` at the top left to
 `959 575`, whatever `--width` and `--camera` say. A hippo's place is the pixel in which its middle
-lies when nothing has pushed it aside. A tie between hippos goes to the smaller Y, then the smaller X.
+lies when nothing has pushed it aside. A tie between hippos goes to the smaller Y, then the smaller
+X.
 
 Each line of a route is a stop, at the hippo that's nearest to the place given.
 
@@ -101,7 +102,8 @@ A tick is one frame, and a length is the closest that two hippos lie.
 - **She** needs three ticks for a tooth, and stays with a patient until all four are done. When she
   picks her own, she likes dull teeth about eleven lengths off, ahead of the wave and away from the
   shore.
-- **The pigments** are rose madder and coral, drying through cobalt violet to ultramarine, on indigo.
+- **The pigments** are rose madder and coral, drying through cobalt violet to ultramarine, on
+  indigo.
 
 ## What's proved
 These hold for every lake, route and tick. The claims about one tick are in src/night.stet, and
@@ -134,8 +136,8 @@ is proved:
   from the count of frames, which is checked as it runs and allows 2^56.
 
 ## What's only tested
-- That waves circle near where she has worked, on four seeds, and that the route above makes spirals.
-  Both depend on the tuning.
+- That waves circle near where she has worked, on four seeds, and that the route above makes
+  spirals. Both depend on the tuning.
 - How a route's file is read, and that the default night's frames are what they were before routes.
 - The diary. It's compared with a slow watcher that does its own counting, on generated lakes and
   routes, and it changes no saved frame.
@@ -150,7 +152,8 @@ is proved:
   - each hippo where it lies, lower when it dozes, and at the right scale for each camera.
 - That hippos are drawn clear of each other and her boat, and all but her patient clear of her arm.
   That's tried on generated routes too, at the shore and with stops close together.
-- That the `story` and `wide` cameras show the whole of every yawn, and that `close` never loses her.
+- That the `story` and `wide` cameras show the whole of every yawn, and that `close` never loses
+  her.
 - The command: each option reaches the frames, printed and saved frames are the same, a terminal
   gets none, and a failed write is reported.
 
