@@ -1,10 +1,13 @@
 # Notes
 
 ## Open questions
-None.
+- With `--drowse` 0 or 1, may she wait a frame or two longer when her patient was among the last to
+  yawn? It would still be resting nine frames into her yawn, so the exact wait, the catch and rule 2
+  can't all hold. For now the wait gives way. The other choices are a rest that's cut short, or a
+  yawn of hers that nobody catches.
 
 ## Rules that must always hold
-These hold on any route, at the shore too.
+These hold on any route and with any `--drowse`, at the shore too.
 
 1. Every yawn is caught from one that the hippo can see. Only the hygienist yawns unprompted.
 2. A hippo always rests before it yawns again.
@@ -15,7 +18,7 @@ These hold on any route, at the shore too.
 6. Waves circle only once she has worked, though not in every round or on every route. Without her
    work there are only rings.
 7. The same options and route always give the same frames, and each is a whole PPM picture. A route
-   with no stops gives the same frames as no route.
+   with no stops gives the same frames as no route, and `--drowse 30` the same as no `--drowse`.
 8. She keeps a route's stops in order, and finishes every one in the end. Until the route is done,
    she brushes only at the `clean` stop that she's on.
 9. The diary tells exactly what the frames show, and asking for it changes no frame.
@@ -23,7 +26,9 @@ These hold on any route, at the shore too.
 ## Other rules
 - Her yawn is caught only by her patient, so every round begins with one mouth. At a `wake` stop,
   that stop's hippo counts as her patient.
-- She waits 30 ticks beside her patient on a still lake before she yawns.
+- She waits `--drowse` ticks beside her patient on a still lake before she yawns. If it couldn't
+  then catch her yawn, she waits just until it could. Meanwhile her head and her lantern stay as
+  they were: low with 1, and untouched with 0.
 - A dull yawn is caught sooner by nearer hippos. It can't be caught in its first four ticks.
 - Hippos make room for her boat, her arm and each other, and then drift back. None is drawn on top
   of another, and only her patient ever lies under her arm. None is pushed out of the `wide`
