@@ -85,7 +85,7 @@ fn paint_arm(edit dab: Dab, own: Vec2, brush: Vec2) {
 // Her head nods forward as she grows sleepy, and tips back to face the sky as she yawns.
 fn paint_her(edit dab: Dab, own: Vec2, task: Task) {
   (nod, yawn) = match task {
-    :drowsing(drowsiness) => (F32(drowsiness) / F32(hygienist.drowsing_ticks), F32(0))
+    :drowsing(drowsiness) => (F32(drowsiness) / F32(hygienist.usual_drowse), F32(0))
     :yawning(age) =>
       (F32(0), sin((F32(age + 1) * 180 / F32(hygienist.yawn_ticks + 1)).to_radians()))
     :rowing | :waiting | :brushing(_) => (F32(0), F32(0))

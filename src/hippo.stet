@@ -32,6 +32,10 @@ pub fn Hippo.is_yawning(self) -> Bool { @mood is :yawning(_) }
 
 pub fn Hippo.is_ready(self) -> Bool { @mood is :calm and @yawns_left > 0 }
 
+pub fn Hippo.rest_left(self) -> Int {
+  if @mood is :resting(left) { left } else { 0 }
+}
+
 pub fn Hippo.yawns_this_round(self) -> Int { yawns_before_dozing - @yawns_left }
 
 pub fn Hippo.shine(self) -> Int { @teeth[0] + @teeth[1] + @teeth[2] + @teeth[3] }

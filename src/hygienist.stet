@@ -9,7 +9,8 @@ import ./rules
 
 pub const arm_length = 100
 pub const strokes_per_tooth = 3
-pub const drowsing_ticks = 30
+pub const usual_drowse = 30
+pub const longest_drowse = 120
 pub const yawn_ticks = 12
 pub const widest_yawn = 8  // the age at which her patient notices her yawn
 
@@ -18,7 +19,8 @@ const mooring_distance = 90
 const favorite_trip = 1100
 
 pub type StrokesLeft = Int where 1 <= it <= strokes_per_tooth
-pub type Drowsiness = Int where 1 <= it <= drowsing_ticks
+pub type Drowse = Int where 0 <= it <= longest_drowse
+pub type Drowsiness = Int where 1 <= it <= longest_drowse
 pub type YawnAge = Int where 0 <= it < yawn_ticks
 
 pub type Task =
@@ -34,6 +36,7 @@ pub data Hygienist {
   tooth: Tooth = 0,  // the one that she's brushing, or will brush next
   task: Task = :rowing,
   stops_done: Size = 0,
+  drowse: Drowse = usual_drowse,  // how many ticks she waits on a still lake before she yawns
 }
 
 // She likes dull teeth, a hippo that the wave has yet to reach, and a trip that's long enough to
@@ -106,15 +109,19 @@ fn Hygienist.take_up_task(edit self, hippos: [Hippo], stops: [Stop]) {
   } else if has_time_for_a_tooth(patient) and not @is_on_wake_stop(stops) {
     @task = :brushing(strokes_per_tooth)
   } else if herd.is_still(hippos) {
-    @task = sleepier(@task)
+    @task = @sleepier(patient)
   } else {
     @task = :waiting
   }
 }
 
-fn sleepier(task: Task) -> Task {
-  :drowsing(drowsiness) = task else return :drowsing(1)
-  if drowsiness < drowsing_ticks { :drowsing(drowsiness + 1) } else { :yawning(0) }
+fn Hygienist.sleepier(self, patient: Hippo) -> Task {
+  drowsed = if @task is :drowsing(drowsiness) { drowsiness } else { 0 }
+  if drowsed < @drowse { return :drowsing(drowsed + 1) }
+  if patient.rest_left() <= widest_yawn { return :yawning(0) }
+
+  // After a drowse of 0 or 1, her patient could be resting too long to notice. She holds her yawn.
+  if @task is :drowsing(_) { @task } else { :waiting }
 }
 
 fn row(from: Spot, goal: Spot) -> Spot {

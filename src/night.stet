@@ -2,7 +2,7 @@
 import random
 import ./herd
 import ./hippo { Hippo }
-import ./hygienist { Hygienist }
+import ./hygienist { Drowse, Hygienist, usual_drowse }
 import ./lake { Spot }
 import ./route { Stop }
 import ./rules
@@ -35,14 +35,15 @@ pub type Night {
     @her.task is not :brushing(_) and @her.tooth == 0
   }
 
-pub fn Night.new(seed: Int, stops: [Stop] = []) -> Night {
+pub fn Night.new(seed: Int, stops: [Stop] = [], drowse: Drowse = usual_drowse) -> Night {
   // No yawn or shine is there from the start, where a tick's claims couldn't account for it.
   claim every member in result.hippos { member.mood is :calm and member.teeth == [0; 4] }
   claim result.stops == stops and result.her.stops_done == 0 and result.her.tooth == 0
 
   var rng = random.new(seed)
   hippos = lake.scatter(edit rng).map(at => Hippo { at })
-  her = Hygienist { at: launch, patient: hygienist.choose_patient(launch, hippos, stops.first()) }
+  patient = hygienist.choose_patient(launch, hippos, stops.first())
+  her = Hygienist { at: launch, patient, drowse }
   Night { hippos, her, stops }
 }
 

@@ -113,7 +113,7 @@ test "if her work leaves no shine, there are only rings" {
   }
 }
 
-fn night_on(plan: Str) -> Night { Night.new(1, route.parse(plan)) }
+fn night_on(plan: Str, drowse: Drowse = 30) -> Night { Night.new(1, route.parse(plan), drowse) }
 
 fn Night.patient_place(self) -> Place { place.of(@hippos[@her.patient].at) }
 
@@ -152,4 +152,36 @@ test "the README's route makes spirals before it's done" {
   night = night_on("wake 100 288\nclean 480 288\nclean 700 200")
   spirals = keep_diary(night, 600, (edit _) => {}).spirals()
   expect spirals.size >= 10 and spirals.any(((born, _)) => born < 281)
+}
+
+// Returns her task on each frame from this one until her next yawn begins.
+fn Night.tasks_before_her_yawn(edit self) -> List<hygienist.Task> {
+  var tasks = List<hygienist.Task>()
+  while @her.task != :yawning(0) {
+    tasks.push(@her.task)
+    @tick()
+  }
+
+  tasks
+}
+
+test "her first yawn of the default night begins at frame 22, plus her drowse" {
+  drowse = each(0, 1, 2, 29, 31, 120)
+  var night = night_on("", drowse)
+  expect night.tasks_before_her_yawn().size == 22 + drowse
+}
+
+test "she holds her yawn just until a patient that was among the last to yawn could catch it" {
+  // These three are the last that the first ring leaves, a frame apart.
+  (patient, shortest_wait) = each(("933 274", 2), ("911 419", 1), ("919 206", 0))
+  drowse = each(0, 1, 2, 3)
+  var night = night_on("wake 480 288\nwake {patient}", drowse)
+  while night.her.stops_done == 0 or not herd.is_still(night.hippos) { night.tick() }
+
+  expect night.tasks_before_her_yawn() == List.filled_by(max(drowse, shortest_wait), frame => {
+    if drowse == 0 { hygienist.Task.waiting } else { :drowsing(min(frame + 1, drowse)) }
+  })
+
+  for _ in 0..9 { night.tick() }
+  expect night.hippos[night.her.patient].mood == :yawning(0)
 }
