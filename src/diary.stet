@@ -9,9 +9,6 @@ import ./place { Place }
 pub fn lines(frame: Int, night: Night, done_before: Size) -> Text uses nothing {
   her = night.her
   var text = ""
-  if her.task is :yawning(0) {
-    text.add("{frame} yawn {place.of(night.hippos[her.patient].at)}\n")
-  }
 
   // A tooth only has its full shine on the frame when she finishes it. By then she may have turned
   // to another patient.
@@ -30,6 +27,11 @@ pub fn lines(frame: Int, night: Night, done_before: Size) -> Text uses nothing {
   if herd.is_still(night.hippos) {
     yawns = night.hippos.sum(member => member.yawns_this_round())
     if yawns > 0 { text.add("{frame} still {yawns}\n") }
+  }
+
+  // If she doesn't drowse, the next round begins on the frame when the last one ends.
+  if her.task is :yawning(0) {
+    text.add("{frame} yawn {place.of(night.hippos[her.patient].at)}\n")
   }
 
   text

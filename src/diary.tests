@@ -1,8 +1,9 @@
+import ./hygienist { Drowse }
 import ./lake
 import ./route { Stop }
 
-fn diary_of(seed: Int, stops: [Stop], frames: Int) -> List<Text> {
-  var night = Night.new(seed, stops), text = "", done_before = 0
+fn diary_of(seed: Int, stops: [Stop], frames: Int, drowse: Drowse = 30) -> List<Text> {
+  var night = Night.new(seed, stops, drowse), text = "", done_before = 0
   for frame in 0..frames {
     text.add(lines(frame, night, done_before))
     done_before = night.her.stops_done
@@ -16,18 +17,12 @@ fn words_for(member: Hippo) -> Text { "{member.at.x / 5} {member.at.y / 5}" }
 
 // A slow model, from the ticket's words. It compares each frame with the last, and does its own
 // counting of yawns, teeth and stops.
-fn watch(seed: Int, stops: [Stop], frames: Int) -> List<Text> {
-  var night = Night.new(seed, stops), seen = List<Text>()
+fn watch(seed: Int, stops: [Stop], frames: Int, drowse: Drowse = 30) -> List<Text> {
+  var night = Night.new(seed, stops, drowse), seen = List<Text>()
   var yawns = night.hippos.map(_ => 0), has_circled = false, done = 0, her_yawn_ends = -1
   for frame in 1..frames {
     before = copy night
     night.tick()
-    if night.her.task is :yawning(_) and before.her.task is not :yawning(_) {
-      seen.push("{frame} yawn {words_for(night.hippos[night.her.patient])}")
-      yawns = night.hippos.map(_ => 0)
-      has_circled = false
-      her_yawn_ends = frame + 12
-    }
 
     var has_fourth_tooth = false, seconds = List<Hippo>()
     for index, member in night.hippos {
@@ -59,6 +54,13 @@ fn watch(seed: Int, stops: [Stop], frames: Int) -> List<Text> {
     if herd.is_still(night.hippos) and not herd.is_still(before.hippos) {
       seen.push("{frame} still {yawns.sum()}")
     }
+
+    if night.her.task is :yawning(_) and before.her.task is not :yawning(_) {
+      seen.push("{frame} yawn {words_for(night.hippos[night.her.patient])}")
+      yawns = night.hippos.map(_ => 0)
+      has_circled = false
+      her_yawn_ends = frame + 12
+    }
   }
 
   seen
@@ -67,6 +69,7 @@ fn watch(seed: Int, stops: [Stop], frames: Int) -> List<Text> {
 test "on any lake and route, the diary is what a watcher would write" (
   seed: Int,
   drawn: List<Stop>,
+  drowse: Drowse,
 ) {
   set_time_limit(120s)
   stops = drawn.map(stop => Stop {
@@ -74,7 +77,13 @@ test "on any lake and route, the diary is what a watcher would write" (
     place: Place { x: stop.place.x % 960, y: stop.place.y % 576 },
   })
 
-  expect diary_of(seed, stops, 400) == watch(seed, stops, 400)
+  expect diary_of(seed, stops, 400, drowse) == watch(seed, stops, 400, drowse)
+}
+
+test "if she doesn't drowse, the lake falls still before she yawns on the same frame" {
+  diary = diary_of(1, [], 700, drowse: 0)
+  expect diary == watch(1, [], 700, drowse: 0)
+  expect diary[4..6] == ["154 still 801", "154 yawn 513 316"]
 }
 
 test "each round has its own count of yawns, and its own first circle" {
