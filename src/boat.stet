@@ -3,7 +3,7 @@ import shading { Vec2, cos, direction, mix, rgb, saturate, sin, smoothstep, vec2
 import ./canvas { Canvas, Dab, disc, oval, stroke }
 import ./crowd { Line }
 import ./hippo_art { Pose }
-import ./hygienist { Task }
+import ./hygienist { Hygienist, Task }
 
 const planks = rgb(0.36, 0.2, 0.1)
 const pale_wood = rgb(0.8, 0.58, 0.3)
@@ -42,15 +42,16 @@ pub fn Boat.brush_place(self, task: Task, tooth: Vec2) -> Vec2 {
   tooth + @pose.facing * (F32(left % 2) * 8 - 4)
 }
 
-pub fn Boat.paint(self, edit band: Canvas, task: Task, brush: Vec2, tick: Int) {
-  sweep = if task is :rowing { sin(F32(tick) * 1.1) * 0.6 } else { -1.05 }
+pub fn Boat.paint(self, edit band: Canvas, her: Hygienist, brush: Vec2, tick: Int) {
+  sweep = if her.task is :rowing { sin(F32(tick) * 1.1) * 0.6 } else { -1.05 }
   own_brush = @pose.to_own(brush)
+  nod = if her.task is :drowsing(drowsiness) { F32(drowsiness) / F32(her.drowse) } else { 0 }
   band.paint(@pose.center, 190, (edit dab) => {
     own = @pose.to_own(dab.at)
     paint_hull(edit dab, own)
     paint_oars(edit dab, own, sweep)
     paint_arm(edit dab, own, own_brush)
-    paint_her(edit dab, own, task)
+    paint_her(edit dab, own, her.task, nod)
     dab.fill(disc(own, lantern, 11), ink)
     dab.fill(disc(own, lantern, 9), rgb(1, 0.96, 0.75))
   })
@@ -83,12 +84,10 @@ fn paint_arm(edit dab: Dab, own: Vec2, brush: Vec2) {
 }
 
 // Her head nods forward as she grows sleepy, and tips back to face the sky as she yawns.
-fn paint_her(edit dab: Dab, own: Vec2, task: Task) {
-  (nod, yawn) = match task {
-    :drowsing(drowsiness) => (F32(drowsiness) / F32(hygienist.usual_drowse), F32(0))
-    :yawning(age) =>
-      (F32(0), sin((F32(age + 1) * 180 / F32(hygienist.yawn_ticks + 1)).to_radians()))
-    :rowing | :waiting | :brushing(_) => (F32(0), F32(0))
+fn paint_her(edit dab: Dab, own: Vec2, task: Task, nod: F32) {
+  yawn: F32 = match task {
+    :yawning(age) => sin((F32(age + 1) * 180 / F32(hygienist.yawn_ticks + 1)).to_radians())
+    :rowing | :waiting | :brushing(_) | :drowsing(_) => 0
   }
 
   head = vec2(nod * 8 - yawn * 4, 0)
@@ -100,11 +99,16 @@ fn paint_her(edit dab: Dab, own: Vec2, task: Task) {
   }
 }
 
+// The lantern has lost three sevenths of its light by the end of her drowse, however long that is.
+fn dimming(her: Hygienist) -> F32 {
+  :drowsing(drowsiness) = her.task else return 0
+  F32(3 * drowsiness) / F32(7 * her.drowse)
+}
+
 // The lantern warms whatever is near it, and burns low as she grows sleepy.
-pub fn Boat.paint_lantern_light(self, edit band: Canvas, task: Task, tick: Int) {
+pub fn Boat.paint_lantern_light(self, edit band: Canvas, her: Hygienist, tick: Int) {
   center = @pose.to_lake(lantern)
-  sleepiness = if task is :drowsing(drowsiness) { F32(drowsiness) / 70 } else { 0 }
-  brightness = (0.92 + 0.08 * shading.random(tick)) * (1 - sleepiness)
+  brightness = (0.92 + 0.08 * shading.random(tick)) * (1 - dimming(her))
   band.paint(center, 400, (edit dab) => {
     distance = (dab.at - center).length()
     spill = saturate(1 - distance / 400)

@@ -7,6 +7,7 @@ import ./canvas { Canvas }
 import ./crowd
 import ./hippo { Hippo }
 import ./hippo_art { Pose }
+import ./hygienist { Drowse, usual_drowse }
 import ./night { Night }
 import ./route { Stop }
 import ./washes
@@ -23,8 +24,13 @@ pub type Film {
 }
   claim @looks.size == @night.hippos.size
 
-pub fn Film.new(seed: Int, style: camera.Style, stops: [Stop] = []) -> Film uses nothing {
-  night = Night.new(seed, stops)
+pub fn Film.new(
+  seed: Int,
+  style: camera.Style,
+  stops: [Stop] = [],
+  drowse: Drowse = usual_drowse,
+) -> Film uses nothing {
+  night = Night.new(seed, stops, drowse)
   looks = List.filled_by(night.hippos.size, index => {
     facing = direction((shading.random(index) * 360).to_radians())
     Look { pose: Pose { center: canvas.place(night.hippos[index].at), facing } }
@@ -98,8 +104,8 @@ fn Film.paint(self, edit band: Canvas) {
   }
 
   washes.paint_mist(edit band, @tick)
-  @boat.paint(edit band, @night.her.task, @brush_place(), @tick)
-  @boat.paint_lantern_light(edit band, @night.her.task, @tick)
+  @boat.paint(edit band, @night.her, @brush_place(), @tick)
+  @boat.paint_lantern_light(edit band, @night.her, @tick)
   for index, member in @night.hippos { paint_shine(edit band, member, @looks[index].pose) }
 }
 

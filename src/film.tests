@@ -5,8 +5,14 @@ import ./viewer { Picture, is_pink }
 
 const test_width = 480
 
-fn film_at(tick: Int, style: camera.Style = :wide, seed: Int = 1, plan: Str = "") -> Film {
-  var film = Film.new(seed, style, route.parse(plan))
+fn film_at(
+  tick: Int,
+  style: camera.Style = :wide,
+  seed: Int = 1,
+  plan: Str = "",
+  drowse: Drowse = 30,
+) -> Film {
+  var film = Film.new(seed, style, route.parse(plan), drowse)
   for _ in 0..tick { film.advance() }
   film
 }
@@ -194,7 +200,9 @@ fn Film.check_room(self) {
 
     // None is carried off, or is still astray when she has long been at rest somewhere else.
     expect (place - home).length() < 200
-    if her.task is :yawning(_) { expect (home - @boat.pose.center).length() < 400 }
+    if her.task is :yawning(age) and her.drowse + age >= 30 {
+      expect (home - @boat.pose.center).length() < 400
+    }
   }
 }
 
@@ -231,9 +239,11 @@ test "on any route, each mouth is in view and clear of the rest, and she works w
   start: lake.Spot,
   hops: [Hop; 6],
   is_story: Bool,
+  drowse: Drowse,
 ) {
   set_time_limit(120s)
-  var film = film_at(0, if is_story { :story } else { :wide }, seed, route_from(start, hops))
+  style: camera.Style = if is_story { :story } else { :wide }
+  var film = film_at(0, style, seed, route_from(start, hops), drowse)
   for _ in 0..450 {
     film.check_room()
     film.check_brush()
@@ -283,6 +293,14 @@ test "the story shows her yawn, just before each round's first hippo opens" {
   }
 }
 
+test "the story leans in at one pace, so a short drowse leaves it farther off when she yawns" {
+  drowse = each(0, 6, 28, 120)
+  film = film_at(22 + drowse, :story, drowse: drowse)
+  expect film.night.her.task == :yawning(0)
+  expect film.camera.view().zoom == film_at(22 + min(drowse, 30), :story).camera.view().zoom
+  expect (film.camera.view().zoom < 4) == (drowse < 30)
+}
+
 test "the story shows the yawns that a gleam starts near the edge of its view" {
   film = film_at(699, :story)
   picture = film.picture()
@@ -294,6 +312,11 @@ test "the story shows the yawns that a gleam starts near the edge of its view" {
 
 fn Film.check_view(self) {
   view = @camera.view()
+  if @night.her.task is :yawning(_) {
+    her_face = (@boat.pose.center - view.center).abs() + 20
+    expect her_face.x < 2400 / view.zoom and her_face.y < 1440 / view.zoom
+  }
+
   for index, member in @night.hippos {
     if not member.is_yawning() { continue }
 
