@@ -7,6 +7,7 @@ import ./camera
 import ./canvas
 import ./diary
 import ./film { Film }
+import ./hygienist
 import ./route { Stop }
 
 // Paints a night on a lake of yawning hippos, as PPM frames to be played at 12 a second.
@@ -20,6 +21,8 @@ data Options {
   camera: camera.Style = :story,
   // a file of stops for her to keep, one to a line: "clean X Y" or "wake X Y", from 0 0 to 959 575
   route: cli.File?,
+  // how many frames she waits on a still lake before she yawns
+  drowse: hygienist.Drowse = hygienist.usual_drowse,
   diary: Bool,  // print what happens in the frames, in place of the pictures
 } where frames <= Int.max_value() - start, "--start and --frames add up to too much"
 
@@ -36,7 +39,7 @@ fn read_route(file: cli.File?) -> List<Stop> {
 
 fn make_film(options: Options, stops: [Stop]) {
   if options.out is some(folder) { io.make_folders(folder.path()) }
-  var film = Film.new(options.seed, options.camera, stops), done_before = 0
+  var film = Film.new(options.seed, options.camera, stops, options.drowse), done_before = 0
   for number in 0..options.start + options.frames {
     if number >= options.start {
       write_frame(options, film, number)

@@ -27,8 +27,9 @@ fn frame_of(
   number: Int,
   width: canvas.Width,
   plan: Str = "",
+  drowse: hygienist.Drowse = 30,
 ) -> List<u8> {
-  var film = Film.new(seed, style, route.parse(plan))
+  var film = Film.new(seed, style, route.parse(plan), drowse)
   for _ in 0..number { film.advance() }
   film.frame(width)
 }
@@ -273,5 +274,135 @@ test "the diary may go to a terminal, and changes no frame that's saved" with sc
       == CommandResult { stdout: "52 yawn 513 316\n" }
     expect read_file_bytes("a/00052.ppm") == frame_of(1, :story, 52, 50)
     expect read_file_bytes("a/00053.ppm") == frame_of(1, :story, 53, 50)
+  })
+}
+
+test "the diary of a short drowse" with scenarios {
+  expected = """
+    28 yawn 513 316
+    43 tooth 1 513 316
+    46 tooth 2 513 316
+    49 tooth 3 513 316
+    160 still 801
+    166 yawn 513 316
+    181 tooth 4 513 316
+    221 tooth 1 376 134
+    224 tooth 2 376 134
+    225 circles 428 185
+    227 tooth 3 376 134
+    """
+  check_diary("--diary --drowse 6 --frames 260", "", expected)
+}
+
+test "the diary of a drowse of 30 is the default night's" with scenarios {
+  expected = """
+    52 yawn 513 316
+    67 tooth 1 513 316
+    70 tooth 2 513 316
+    73 tooth 3 513 316
+    184 still 801
+    214 yawn 513 316
+    229 tooth 4 513 316
+    """
+  check_diary("--diary --drowse 30 --frames 230", "", expected)
+}
+
+test "the diary of the longest drowse, beside saved frames" with scenarios {
+  expected = """
+    142 yawn 513 316
+    157 tooth 1 513 316
+    160 tooth 2 513 316
+    163 tooth 3 513 316
+    274 still 801
+    394 yawn 513 316
+    409 tooth 4 513 316
+    """
+  check_diary("--diary --drowse 120 --frames 420 --width 16 --out frames", "", expected)
+}
+
+test "the diary of no drowse, where she yawns as the lake falls still" with scenarios {
+  expected = """
+    22 yawn 513 316
+    37 tooth 1 513 316
+    40 tooth 2 513 316
+    43 tooth 3 513 316
+    154 still 801
+    154 yawn 513 316
+    169 tooth 4 513 316
+    209 tooth 1 376 134
+    212 tooth 2 376 134
+    213 circles 428 185
+    215 tooth 3 376 134
+    """
+  check_diary("--diary --drowse 0 --frames 230", "", expected)
+}
+
+test "the diary of a drowse of one frame, at wake stops" with scenarios {
+  expected = """
+    21 yawn 480 288
+    33 done 1
+    158 still 801
+    159 yawn 480 288
+    171 done 2
+    194 tooth 1 400 258
+    197 tooth 2 400 258
+    200 tooth 3 400 258
+    201 circles 490 269
+    234 tooth 4 400 258
+    234 done 3
+    273 tooth 1 607 369
+    276 tooth 2 607 369
+    279 tooth 3 607 369
+    314 tooth 4 607 369
+    356 tooth 1 408 217
+    359 tooth 2 408 217
+    362 tooth 3 408 217
+    403 tooth 4 408 217
+    """
+  check_diary(
+    "--diary --drowse 1 --frames 420 --route route.txt",
+    "wake 480 288\nwake 480 288\nclean 400 250\n",
+    expected,
+  )
+}
+
+test "the diary of a drowse on another lake, from --start" with scenarios {
+  expected = """
+    46 done 1
+    141 tooth 1 480 288
+    144 tooth 2 480 288
+    145 circles 412 309
+    147 tooth 3 480 288
+    183 tooth 4 480 288
+    183 done 2
+    229 tooth 1 535 82
+    232 tooth 2 535 82
+    235 tooth 3 535 82
+    """
+  check_diary(
+    "--diary --drowse 12 --frames 200 --seed 7 --start 40 --route route.txt",
+    "wake 100 288\nclean 480 288\n",
+    expected,
+  )
+}
+
+test "--drowse reaches the frames, and 30 changes nothing" with scenarios {
+  with_tool(() => {
+    drowse = each(0, 30, 120)
+    expect run_command("--drowse {drowse} --out a --width 50 --start 45 --frames 1")
+      == CommandResult {}
+    frame = read_file_bytes("a/00045.ppm") else panic("the frame is missing")
+    expect frame == frame_of(1, :story, 45, 50, drowse: drowse)
+    expect (frame == frame_of(1, :story, 45, 50)) == (drowse == 30)
+  })
+}
+
+test "a wrong --drowse is named, and nothing is printed or saved" with scenarios {
+  with_tool(() => {
+    value = each("121", "2.5", "-1", "long", "99999999999999999999", "")
+    output = each("--diary", "--out a --width 16")
+    refused = run_command("{output} --drowse {value}")
+    expect refused.exit_code == 2 and refused.stdout == "" and refused.stderr.contains("--drowse")
+    expect read_file_bytes("a/00000.ppm") is none
   })
 }

@@ -12,6 +12,9 @@ cat frames/*.ppm | cmp - night.ppm
 # It's the same night, byte for byte, as before there were routes.
 test "$(cksum < night.ppm)" = "1469265894 12970080"
 
+# So is a night on which she's told to drowse for 30 frames.
+"$PROGRAM" --width 100 --drowse 30 | cmp - night.ppm
+
 # A frame is 960 by 576 unless another width is asked for.
 test "$("$PROGRAM" --frames 1 | wc -c)" -eq $((15 + 960 * 576 * 3))
 
