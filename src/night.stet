@@ -21,6 +21,11 @@ pub type Night {
   // She grows sleepy, and begins to yawn, only when the whole lake is still.
   claim if @her.task is :drowsing(_) | :yawning(0..=8) { rules.nobody_yawns(@hippos) }
   claim every member in @hippos { rules.will_be_ready(member, @her) }
+  claim rules.ticks_drowsed(@her) <= @her.drowse
+  // However short her drowse, her patient will have rested in time to catch her yawn.
+  claim if @her.task is :yawning(age) and age <= 8 {
+    age + rules.rest_to_come(@hippos[@her.patient]) <= 8
+  }
   // By the end of her yawn, her patient has caught it.
   claim if @her.task is :yawning(age) and age > 8 {
     @hippos[@her.patient].mood is :yawning(caught) and caught == age - 9
@@ -39,6 +44,7 @@ pub fn Night.new(seed: Int, stops: [Stop] = [], drowse: Drowse = usual_drowse) -
   // No yawn or shine is there from the start, where a tick's claims couldn't account for it.
   claim every member in result.hippos { member.mood is :calm and member.teeth == [0; 4] }
   claim result.stops == stops and result.her.stops_done == 0 and result.her.tooth == 0
+  claim result.her.drowse == drowse and result.her.task is :rowing
 
   var rng = random.new(seed)
   hippos = lake.scatter(edit rng).map(at => Hippo { at })
@@ -54,6 +60,26 @@ pub fn Night.tick(edit self) {
   claim terminates
   claim @hippos.size == before.size
   claim every index, member in @hippos { member.at == before[index].at }
+
+  // Beside her patient on a still lake, she drowses for as long as she was asked to. Then she yawns
+  // at once, unless her patient has nine or ten ticks of rest to come. She yawns at no other time.
+  spec is_moored = rules.is_near(her.at, before[her.patient].at, 100)
+  spec drowsed = rules.ticks_drowsed(her)
+  claim @her.drowse == her.drowse
+  claim if is_moored and rules.nobody_yawns(@hippos) and her.task is not :yawning(_) {
+    if drowsed < her.drowse {
+      rules.ticks_drowsed(@her) == drowsed + 1
+    } else if rules.rest_to_come(@hippos[her.patient]) < 9 {
+      @her.task == :yawning(0)
+    } else {
+      @her.task == if drowsed == 0 { :waiting } else { her.task }
+    }
+  } else {
+    not (@her.task is :drowsing(_) | :yawning(0))
+  }
+
+  // That never holds her up after a drowse of two ticks or more.
+  claim if her.drowse >= 2 and drowsed == her.drowse { @her.task == :yawning(0) }
 
   // Her yawn starts from its beginning, where Night's claim says that the lake is still.
   claim if @her.task is :yawning(age) { age == 0 or her.task == :yawning(age - 1) }
@@ -136,6 +162,12 @@ pub fn Night.tick(edit self) {
   // And she always starts it again, since until she does, this other count falls.
   claim if rules.nobody_yawns(before) and rules.nobody_yawns(@hippos) {
     0 < rules.stillness_left(@her, @hippos) < rules.stillness_left(her, before)
+  }
+
+  // Once she has finished rowing, it falls by exactly one.
+  claim if rules.nobody_yawns(before) and rules.nobody_yawns(@hippos) and is_moored {
+    @her.task is not :rowing
+      and rules.stillness_left(@her, @hippos) == rules.stillness_left(her, before) - 1
   }
 
   prompted = if @her.task == :yawning(hygienist.widest_yawn) { some(@her.patient) } else { none }

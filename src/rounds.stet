@@ -25,19 +25,31 @@ pub fn wait_for_her_yawn(edit night: Night) -> Int {
   require herd.is_still(night.hippos)
   claim never panics
   claim terminates
-  claim result <= 204  // which allows for rowing from one corner of the lake to the other
-  claim if old night.her.task is not :rowing { result <= 40 }
+  spec drowse = old night.her.drowse
+  claim result <= drowse + 174  // which allows for rowing from one corner of the lake to the other
+  claim if old night.her.task is not :rowing { result <= max(drowse + 10, 11) }
+  claim if old night.her.task == :drowsing(1) and drowse >= 2 { result == drowse + 9 }
   claim night.her.task == :yawning(9)
   claim every index, member in night.hippos {
-    member.mood == if index == night.her.patient { :yawning(0) } else { :calm }
+    if index == night.her.patient {
+      member.mood == :yawning(0)
+    } else {
+      // With no drowse, the last round's last hippos may be on the last tick of their rest.
+      member.mood == :calm or (drowse == 0 and member.mood == :resting(1))
+    }
   }
 
   spec limit = rules.stillness_left(night.her, night.hippos)
   var ticks = 0
   loop {
     // The lake is still so far, and each tick has used up some of the limit.
-    invariant rules.nobody_yawns(night.hippos)
+    invariant rules.nobody_yawns(night.hippos) and night.her.drowse == drowse
     invariant 0 <= ticks <= limit - rules.stillness_left(night.her, night.hippos)
+    invariant if old night.her.task is not :rowing {
+      night.her.task is not :rowing
+        and ticks == limit - rules.stillness_left(night.her, night.hippos)
+    }
+
     decreases limit - ticks
 
     night.tick()

@@ -56,14 +56,29 @@ pub spec fn is_rest_drawn_out(before: Hippo, after: Hippo) -> Bool {
   before.mood is :resting(left) and after.mood is :resting(later) and later >= left
 }
 
-// She drowses for longer than a rest lasts, so the whole herd is rested and awake when she yawns.
+pub spec fn rest_to_come(member: Hippo) -> Int {
+  if member.mood is :resting(left) { left } else { 0 }
+}
+
+// Whether a hippo is as it should be this long after the lake fell still. It wakes in one tick, and
+// has rested in ten.
+pub spec fn has_recovered_for(ticks: Int, member: Hippo) -> Bool {
+  (ticks == 0 or member.yawns_left == 10)
+    and (member.mood is :calm or (member.mood is :resting(left) and ticks + left <= 10))
+}
+
+// The herd recovers while she drowses and yawns. After a drowse of ten ticks or more, it's all
+// rested and awake when her yawn begins.
 pub spec fn will_be_ready(member: Hippo, her: Hygienist) -> Bool {
   match her.task {
-    :drowsing(ticks) => (ticks == 1 or member.yawns_left == 10)
-      and (member.mood is :calm or (member.mood is :resting(left) and ticks + left <= 11))
-    :yawning(0..=8) => member.mood is :calm and member.yawns_left == 10
+    :drowsing(ticks) => has_recovered_for(ticks - 1, member)
+    :yawning(age) if age <= 8 => has_recovered_for(her.drowse + age, member)
     else => true
   }
+}
+
+pub spec fn ticks_drowsed(her: Hygienist) -> Int {
+  if her.task is :drowsing(ticks) { ticks } else { 0 }
 }
 
 pub spec fn is_on_stop(errand: Errand, her: Hygienist, stops: [Stop]) -> Bool {
@@ -95,16 +110,16 @@ pub spec fn is_nearest(goal: Place, spot: Spot, hippos: [Hippo]) -> Bool {
 // The way from one spot to another, going first across the lake and then down it.
 pub spec fn dogleg(a: Spot, b: Spot) -> Int { (a.x - b.x).abs() + (a.y - b.y).abs() }
 
-// An upper bound on how many more ticks a still lake can stay still. She rows to her patient,
-// drowses for 30 ticks, and takes nine more to pass on her yawn.
+// How many more ticks a still lake stays still, or an upper bound while she has some way to row.
+// She drowses, and takes nine more ticks to pass on her yawn. Her patient has to have rested too.
 pub spec fn stillness_left(her: Hygienist, hippos: [Hippo]) -> Int {
   require her.patient < hippos.size
 
-  patient = hippos[her.patient].at
+  patient = hippos[her.patient]
+  rowing = if is_near(her.at, patient.at, 100) { 0 } else { 1 + dogleg(her.at, patient.at) / 47 }
   match her.task {
     :yawning(age) => 9 - age
-    :drowsing(ticks) => 40 - ticks
-    else => if is_near(her.at, patient, 100) { 40 } else { 41 + dogleg(her.at, patient) / 47 }
+    else => max(rowing + her.drowse - ticks_drowsed(her) + 10, rest_to_come(patient) + 1)
   }
 }
 
