@@ -29,6 +29,7 @@ With it, frames of the same number that are already in the folder are replaced.
 | `--width N` | 960 | 16 to 16,384 pixels. The height is three fifths of it |
 | `--camera NAME` | story | `story` leans in for her yawn, `wide` shows the whole lake, and `close` follows her |
 | `--route FILE` | | the stops that she keeps before she picks her own patients |
+| `--drowse N` | 30 | how many frames she waits on a still lake before she yawns, from 0 to 120 |
 | `--diary` | | print what happens in place of the pictures. With `--out`, they're saved too |
 
 It exits with 2 for a wrong option, or a route that's wrong or can't be read, and then nothing is
@@ -36,6 +37,20 @@ printed or saved. It exits with 1 if a frame or the diary can't be written.
 
 In the default night she first yawns near frame 55, and one ring crosses the lake. Her second yawn,
 near 220, grows into spirals by 350. The hippos have dozed off by 660, and she begins again.
+
+## How long she drowses
+    tmp/main --drowse 0 --out tmp/lively      # each round is hard on the heels of the last
+    tmp/main --drowse 120 --out tmp/bedtime   # she nods for ten seconds
+
+In every round, the wait starts once the lake is still and she's beside her patient. So her first
+yawn of the default night begins at frame 22 + N. With 0, she can yawn on the very frame when the
+lake falls still.
+
+Her nodding and the lantern's dimming are spread over the wait. The `story` camera always takes 30
+frames to lean in, so a short wait leaves it farther off.
+
+A hippo's rest is never cut short. So with 0 or 1, if her patient was among the very last to yawn,
+she holds her yawn for a frame or two, until it will have rested in time to catch it.
 
 ## Planning her rounds
 A place is `X Y`: a pixel of the `wide` picture at the default width, from `0 0` at the top left to
@@ -81,11 +96,11 @@ Each line is a frame's number and one of these, in this order within a frame.
 
 | Line | |
 |-|-|
-| `yawn X Y` | Her yawn begins, beside that hippo. This starts a round |
 | `tooth N X Y` | That hippo's tooth, 1 to 4, first shines from her brushing |
 | `done N` | The route's Nth stop is done |
 | `circles X Y` | That hippo is the first in this round to begin a second yawn |
 | `still N` | No hippo is yawning any more, after a round in which they began N yawns |
+| `yawn X Y` | Her yawn begins, beside that hippo. This starts a round |
 
 So look for spirals after a `circles` line. Here a pair of them has curled up by frame 275:
 
@@ -106,8 +121,8 @@ A tick is one frame, and a length is the closest that two hippos lie.
   indigo.
 
 ## What's proved
-These hold for every lake, route and tick. The claims about one tick are in src/night.stet, and
-those about whole rounds and stops are in src/rounds.stet. Both use the terms of src/rules.stet.
+These hold for every lake, route, drowse and tick. The claims about one tick are in src/night.stet,
+and those about whole rounds and stops are in src/rounds.stet. Both use the terms of src/rules.stet.
 
 - A hippo begins a yawn only if it's within sight of an open mouth, or she is yawning beside it. One
   that's rested and awake always catches a yawn at its widest, as far off as that yawn's teeth show.
@@ -121,8 +136,11 @@ those about whole rounds and stops are in src/rounds.stet. Both use the terms of
   she brushes nothing at a `wake` stop.
 - Every tooth dulls on every tick until it's quite dull, apart from one that she has just finished.
 - The lake always falls still, and she begins a yawn only when it's still.
-- She always starts it again, and her yawn is always caught, by her patient alone. That takes at
-  most 40 ticks if she has finished rowing, and 204 from anywhere on the lake.
+- Beside her patient on a still lake, she drowses for exactly N ticks and then yawns. Only with 0 or
+  1 can she wait longer, and only while her patient has nine or ten ticks of rest to come.
+- She always starts it again, and her yawn is always caught nine ticks in, by her patient alone.
+  That takes at most N + 10 ticks if she has finished rowing (11 if N is 0), and N + 174 from
+  anywhere on the lake.
 - Without her work there are only rings. If a rested herd with dull teeth is left alone after one
   yawn, no hippo yawns twice, and every hippo within sight of one that yawned has yawned too.
 - A tick always ends, and never panics.
@@ -139,19 +157,19 @@ is proved:
 - That waves circle near where she has worked, on four seeds, and that the route above makes
   spirals. Both depend on the tuning.
 - How a route's file is read, and that the default night's frames are what they were before routes.
-- The diary. It's compared with a slow watcher that does its own counting, on generated lakes and
-  routes, and it changes no saved frame.
+- The diary. It's compared with a slow watcher that does its own counting, on generated lakes,
+  routes and drowses, and it changes no saved frame.
 - That she picks her patients as described, and reaches them while the waves are running.
 - That the hippos lie close enough together for a ring to reach them all, and doze after ten yawns.
 - What the frames show. Tests read the pixels, and find:
   - her arm at the tooth while she works and otherwise in the boat, on every frame of two films;
-  - her own mouth opening as she yawns;
+  - her head nodding and her lantern dimming as she drowses, and her mouth opening as she yawns;
   - pink open mouths, white clean tusks and yellow dull ones, and the twinkle in a shut mouth;
   - the gold ring at the distance that a gleam reaches;
   - paint that blooms around open mouths and dries to violet, and mist that drifts;
   - each hippo where it lies, lower when it dozes, and at the right scale for each camera.
 - That hippos are drawn clear of each other and her boat, and all but her patient clear of her arm.
-  That's tried on generated routes too, at the shore and with stops close together.
+  That's tried on generated routes and drowses too, at the shore and with stops close together.
 - That the `story` and `wide` cameras show the whole of every yawn, and that `close` never loses
   her.
 - The command: each option reaches the frames, printed and saved frames are the same, a terminal
@@ -160,4 +178,4 @@ is proved:
 Placing the hippos and drawing back the camera aren't proved to end, and the libraries that the
 command calls aren't proved never to panic. Nor is it proved that a hippo that's making room always
 finds a gap, and the command would panic if one didn't. Nothing checks the look of the oars or the
-bank, her nodding, or the dimming of her lantern.
+bank.
