@@ -38,3 +38,29 @@ is the part that's proved. Both bugs are in how it's drawn.
 The other gaps that README.md names did no harm. The oars, the bank, her nodding and the lantern
 look right. Placing the hippos ends because the lake fills up, and the camera draws back in at most
 49 steps.
+
+## 2027-01-06: second review, after routes, the diary and `--drowse`
+Found no bug. Tried:
+- Every drowse from 0 to 120 on the default lake, and 400 mixes of lake, route and drowse, checking
+  the order and timing of the diary's lines, and that `--start` only hides them. Sixteen `still`
+  lines were checked against the pixels. With 0 or 1, 200 routes of `wake` stops gave only rings.
+- Twelve films and their diaries against the build from before `--drowse`, which were the same.
+- Where everything is drawn, and what the `story` camera shows, in 1,600 films of 1,500 frames, most
+  with routes and many at the shore, and in 96 of 20,000. Looked at her nodding, at the closest that
+  a mouth came to her idle arm, and at frame 100,000 with `--drowse 0`.
+- Odd values for `--drowse`, odd encodings and line ends in a route, a route through a link or a
+  slow pipe, one that's cut short or replaced during a run, the diary as a route, a million stops,
+  the widest frame, two runs saving to one folder, and a kill while saving.
+
+### For the owner to decide
+- NOTES.md's open question, the longer wait with `--drowse` 0 or 1, also comes up with no route.
+  `--seed 2 --drowse 0 --diary --start 3820 --frames 6` gives `still` at 3822 and `yawn` at 3824,
+  where the ticket asks for no wait. It's rare: 13 of 48 films of 20,000 frames had such a round,
+  and none before frame 3,700.
+- A route whose lines end in CR alone is read as one line. That's usually refused, but if it starts
+  with a comment, as README.md's does, every stop is skipped without a warning. So
+  `printf '# Start a wave\rwake 100 288\rclean 480 288\r'` gives the default night, and exits with
+  0. Only LF and CR LF are promised, and few editors still write such files.
+
+The other gaps that README.md and NOTES.md name did no harm. Every hippo that made room found a gap.
+With no route, where a swept hippo doesn't jump back, the farthest was 2.01 lengths from its place.
