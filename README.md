@@ -121,8 +121,9 @@ A tick is one frame, and a length is the closest that two hippos lie.
   indigo.
 
 ## What's proved
-These hold for every lake, route, drowse and tick. The claims about one tick are in src/night.stet,
-and those about whole rounds and stops are in src/rounds.stet. Both use the terms of src/rules.stet.
+These hold on every lake and route, and with any `--drowse N`. The claims about one tick are in
+src/night.stet, and those about whole rounds and stops are in src/rounds.stet. Both use the terms of
+src/rules.stet.
 
 - A hippo begins a yawn only if it's within sight of an open mouth, or she is yawning beside it. One
   that's rested and awake always catches a yawn at its widest, as far off as that yawn's teeth show.
@@ -136,20 +137,21 @@ and those about whole rounds and stops are in src/rounds.stet. Both use the term
   she brushes nothing at a `wake` stop.
 - Every tooth dulls on every tick until it's quite dull, apart from one that she has just finished.
 - The lake always falls still, and she begins a yawn only when it's still.
-- Beside her patient on a still lake, she drowses for exactly N ticks and then yawns. Only with 0 or
-  1 can she wait longer, and only while her patient has nine or ten ticks of rest to come.
-- She always starts it again, and her yawn is always caught nine ticks in, by her patient alone.
-  That takes at most N + 10 ticks if she has finished rowing (11 if N is 0), and N + 174 from
-  anywhere on the lake.
-- Without her work there are only rings. If a rested herd with dull teeth is left alone after one
-  yawn, no hippo yawns twice, and every hippo within sight of one that yawned has yawned too.
-- A tick always ends, and never panics.
+- Beside her patient on a still lake, she drowses for exactly N ticks and then yawns. Only if N is 0
+  or 1 can she wait longer, and only while her patient has nine or ten ticks of rest to come.
+- She always starts a still lake again, and her yawn is caught nine ticks in, by her patient alone.
+  The lake never stays still for more than N + 174 ticks, or for more than N + 10 once she has
+  finished rowing (11 if N is 0).
+- Without her work there are only rings: no hippo yawns twice in a round, and every hippo within
+  sight of one that yawns does so too. That's proved for a herd with dull teeth that has all rested
+  before the first hippo yawns. If N is 0 or 1, a round can begin before then, and isn't covered.
+- Working out what she and the hippos do in a tick always ends, and never panics.
 
 Those proofs stop at the night's state, and say nothing of how it's drawn. Of the frames, this much
 is proved:
 
 - Each is a whole PPM picture of the width that was asked for.
-- Making one uses no clock, file or chance other than the seed and the route.
+- Painting one uses no clock or file, and no chance other than the seed.
 - No index in this program's own code is out of range, and none of its arithmetic overflows, apart
   from the count of frames, which is checked as it runs and allows 2^56.
 
