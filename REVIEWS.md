@@ -64,3 +64,21 @@ Found no bug. Tried:
 
 The other gaps that README.md and NOTES.md name did no harm. Every hippo that made room found a gap.
 With no route, where a swept hippo doesn't jump back, the farthest was 2.01 lengths from its place.
+
+## 2027-01-07: third review, where the second didn't look
+Found no bug, and nothing new for the owner to decide. Tried:
+- How the picture moves from frame to frame, in 1,500 films of 1,200 frames, most with routes. No
+  hippo leaps beside a boat that's at rest, she never leaves the `story` picture, and no route made
+  a film slow to work out. In 1,500 more, a hippo that's crowded against her waiting boat sometimes
+  kept twitching, but by less than a pixel of the `wide` picture.
+- The diary against the pixels of 60 films: 724 `tooth` lines and 21 `circles` lines.
+- A million frames of the default night, and the picture at their end. The diary took 2.5 MB of
+  memory, and 2,008 of its 2,073 rounds circled. From frame 270,923, over six hours in, it repeats
+  every 113 rounds. None of 80 lakes had fallen into a loop by frame 30,000.
+- 2,500 routes with stray bytes, broken UTF-8, odd blanks and huge numbers, against a reader written
+  from README.md and NOTES.md. Each was read alike, or refused at the same line.
+- Odd names for `--out` and `--route`, with `..`, links and bytes that aren't UTF-8, as well as
+  repeated options and the largest seeds.
+- A player that pauses for 100 seconds, a run that's suspended as long, Ctrl-C, no standard output,
+  a limit on file size, and a folder that's moved during a run.
+- The pictures that README.md points to, which show what it says.
