@@ -406,3 +406,79 @@ test "a wrong --drowse is named, and nothing is printed or saved" with scenarios
     expect read_file_bytes("a/00000.ppm") is none
   })
 }
+
+test "a route whose lines end in CR alone keeps the stops after its comment" with scenarios {
+  expected = """
+    52 yawn 94 291
+    64 done 1
+    158 tooth 1 480 288
+    161 tooth 2 480 288
+    164 tooth 3 480 288
+    165 circles 392 233
+    198 tooth 4 480 288
+    198 done 2
+    """
+  check_diary(
+    "--diary --route route.txt --frames 200",
+    "# Start a wave\rwake 100 288\rclean 480 288\r",
+    expected,
+  )
+}
+
+test "a CR alone parts two stops, and the last needs no line end" with scenarios {
+  expected = """
+    50 yawn 480 288
+    62 done 1
+    85 tooth 1 400 258
+    88 tooth 2 400 258
+    91 tooth 3 400 258
+    92 circles 490 269
+    125 tooth 4 400 258
+    125 done 2
+    """
+  check_diary("--diary --route route.txt --frames 160", "wake 480 288\rclean 400 250", expected)
+}
+
+test "a CR alone ends a comment among lines that end in LF and CR LF" with scenarios {
+  expected = """
+    52 yawn 94 291
+    64 done 1
+    216 tooth 1 704 199
+    219 tooth 2 704 199
+    220 circles 629 168
+    222 tooth 3 704 199
+    256 tooth 4 704 199
+    256 done 2
+    """
+  check_diary(
+    "--diary --route route.txt --frames 260",
+    "wake 100 288\n# then the east\rclean 700 200\r\n",
+    expected,
+  )
+}
+
+test "a route's lines may end in CR CR LF" with scenarios {
+  expected = """
+    50 yawn 480 288
+    62 done 1
+    187 still 801
+    217 yawn 88 105
+    229 done 2
+    """
+  check_diary(
+    "--diary --route route.txt --frames 230",
+    "wake 480 288\r\r\nwake 0 0\r\r\n",
+    expected,
+  )
+}
+
+test "an error's line number counts CR LF as one line end, and CR CR or LF CR as two"
+    with scenarios {
+  with_tool(() => {
+    plan =
+      each("# the east shore\r\nwake 959 288\r\rclean 960 288\r", "# one\n\r# three\rsleep 1 2\n")
+    write_file("route.txt", plan)
+    refused = run_command("--diary --route route.txt")
+    expect refused.exit_code == 2 and refused.stdout == "" and refused.stderr.contains("line 4 ")
+  })
+}
