@@ -40,3 +40,44 @@ test "any route on the picture reads back as it was written" (drawn: List<Stop>)
   lines = stops.map(one => "{one.errand.name} {one.place.x} {one.place.y}")
   expect parse(lines.join("\n")) == stops
 }
+
+table LineEnd | text: Str {
+  lf          | "\n"
+  cr          | "\r"
+  cr_lf       | "\r\n"
+}
+
+type Line = planned(Errand, u8, u8) | comment | blank | spaces | nonsense
+
+// The comment has all the other characters that some programs take for a line's end.
+fn Line.written(self) -> Text {
+  match self {
+    :planned(errand, x, y) => "{errand.name} {x} {y}"
+    :comment => "#\u{b}a\u{c}b\u{1c}c\u{1d}d\u{1e}e\u{85}f\u{2028}g\u{2029}wake 1 1"
+    :blank => ""
+    :spaces => " \t"
+    :nonsense => "sleep 1 2"
+  }
+}
+
+test "with any mixture of line ends, every stop is kept, and a bad line has its own number" (
+  lines: List<(Line, LineEnd)>,
+  has_last_end: Bool,
+) {
+  var file = "", stops = List<Stop>(), first_bad: Int? = none
+  for index, (line, end) in lines {
+    file.add(line.written())
+
+    // An LF straight after a CR would be part of that line's end, so this line needs another kind.
+    if end is :lf and file.ends_with("\r") { file.add("\r") }
+    if has_last_end or index + 1 < lines.size { file.add(end.text) }
+    if line is :planned(errand, x, y) { stops.push(stop(errand, x, y)) }
+    if line is :nonsense and first_bad is none { first_bad = index + 1 }
+  }
+
+  if first_bad is some(expected) {
+    expect parse(file) fails BadLine { number: expected }
+  } else {
+    expect parse(file) == stops
+  }
+}
