@@ -22,6 +22,8 @@ These hold on any route and with any `--drowse`, at the shore too.
 8. She keeps a route's stops in order, and finishes every one in the end. Until the route is done,
    she brushes only at the `clean` stop that she's on.
 9. The diary tells exactly what the frames show, and asking for it changes no frame.
+10. A route gives the same film and the same diary whichever line ends it has, and no stop is lost
+    to a comment on the line before it.
 
 ## Other rules
 - Her yawn is caught only by her patient, so every round begins with one mouth. At a `wake` stop,

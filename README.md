@@ -66,9 +66,11 @@ Each line of a route is a stop, at the hippo that's nearest to the place given.
 | `wake X Y` | cleans nothing. She waits for a still lake, grows sleepy and yawns | 12 frames after her yawn began |
 
 She heads for the first stop from frame 0, and turns to the next as soon as one is done. A hippo may
-be named twice running. Words are separated by spaces or tabs, and lines may end in CR LF. Blank
-lines are skipped, and so are those whose first word begins with `#`. Any other line is refused by
-its number.
+be named twice running. Words are separated by spaces or tabs. Blank lines are skipped, and so are
+those whose first word begins with `#`. Any other line is refused by its number.
+
+A line ends in LF, CR LF or a CR alone, in any mixture, and nothing else ends one. CR LF is one line
+end, so LF CR and CR CR LF are two each. An error's `line N` counts by the same rule.
 
 Not every round or route gives spirals, but this one does, on the default lake. Save it as
 spirals.txt:

@@ -19,7 +19,8 @@ pub BadLine is Shown {
 const blanks = ascii_set(" \t")
 
 pub fn parse(file: [u8]) -> List<Stop> {
-  text = file.utf8_lossy()
+  // A line ends in LF, CR LF or a CR alone, and `lines` doesn't know the last of those.
+  text = file.utf8_lossy().replace("\r\n", "\n").replace("\r", "\n")
   var stops = List<Stop>()
   for index, line in text.lines() {
     words = line.split_in(blanks).filter(word => not word.is_empty())

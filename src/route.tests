@@ -28,7 +28,6 @@ test "anything else is refused, by the number of the first such line" {
     "sleep 1 2",
     "clean 1\r2",
     "clean 1\u{c}2",
-    "clean 1 2\r\r",
     "\u{a0}",
   )
 
