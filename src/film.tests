@@ -1,7 +1,7 @@
 import shading { Rgb, Vec2 }
 import ./canvas { View }
 import ./lake
-import ./viewer { Picture, is_pink }
+import ./viewer { Picture, is_gold, is_pink }
 
 const test_width = 480
 
@@ -417,6 +417,24 @@ test "a gold ring is drawn as far out as the gleam reaches, and only around a gl
   expect rings.size > 0 and rings.all(radius => (radius / F32(reach) - 1).abs() < 0.06)
   gold = viewer.circle(center, rings[rings.size / 2]).map(place => picture.color_at(place))
   expect gold.count(color => color.r >= color.g >= color.b) >= 12
+}
+
+// The brightest pixel that a ray from a gleam's middle meets as it crosses the ring.
+fn Picture.rim_color(self, center: Vec2, reach: F32, outward: Vec2) -> Rgb {
+  ray = List.filled_by(100, step => center + outward * (reach * (0.9 + F32(step) * 0.0019)))
+  colors = ray.map(place => @color_at(place))
+  colors.max_by(color => color.r + color.g + color.b) else panic("a ray has places")
+}
+
+test "the ring of the README's route is gold on its west side, over dark water" {
+  film = film_at(165, plan: "wake 100 288\nclean 480 288\nclean 700 200")
+  picture = viewer.open(film.frame(960), canvas.whole_lake)
+  reach = F32(film.night.hippos[film.night.her.patient].seen_within())
+  for degrees in 150..=210 by 5 {
+    outward = shading.direction(F32(degrees).to_radians())
+    rim = picture.rim_color(canvas.whole_lake.center, reach, outward)
+    expect is_gold(rim)
+  }
 }
 
 test "her lantern is the brightest thing on a still lake" {

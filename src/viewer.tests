@@ -52,3 +52,9 @@ pub fn circle(center: Vec2, radius: F32) -> List<Vec2> {
 }
 
 pub fn is_pink(color: Rgb) -> Bool { color.r > 0.7 and color.r > color.g + 0.1 }
+
+// A hue of 35 to 55 degrees, at least 170 of red, and at most half as much blue as red.
+pub fn is_gold(color: Rgb) -> Bool {
+  hue = 60 * (color.g - color.b) / (color.r - color.b)
+  color.r >= 170.0 / 255 and color.b <= color.r / 2 and 35 <= hue <= 55
+}
