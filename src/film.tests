@@ -437,6 +437,68 @@ test "the ring of the README's route is gold on its west side, over dark water" 
   }
 }
 
+// Whether a mouth, a twinkle, or her boat and oars may be drawn within `margin` of a place.
+fn Film.is_busy_near(self, place: Vec2, margin: F32) -> Bool {
+  for index, member in @night.hippos {
+    is_showy = member.is_yawning() or member.shine() > 0
+    if is_showy and (@looks[index].pose.center - place).length() < 90 + margin { return true }
+  }
+
+  (@boat.pose.center - place).length() < 100 + margin
+}
+
+// Looks across a ring at one clear spot, in pixels of the size that the camera has at the default
+// width. Returns false if the ring has no such spot.
+fn Film.check_ring(self, center: Vec2, reach: F32) -> Bool {
+  for step in 0..24 {
+    outward = shading.direction(F32(@tick * 77 + step * 15).to_radians())
+    if @is_busy_near(center + outward * reach, reach * 0.1) { continue }
+
+    width = (48 * @camera.view().zoom).to_int_clamped(48, 192)
+    picture = @close_up(center + outward * reach, 240, width)
+    expect is_gold(picture.rim_color(center, reach, outward))
+    return true
+  }
+
+  false
+}
+
+// Each yawn that begins on a ring shows its pink palate. Returns how many there are.
+fn Film.check_yawns_on_ring(self, center: Vec2, reach: F32) -> Int {
+  var crossed = 0
+  for index, member in @night.hippos {
+    if member.mood is not :yawning(0..=1) { continue }
+    palate = @looks[index].pose.to_lake(shading.vec2(30, 0))
+    is_on_ring = reach * 0.92 < (palate - center).length() < reach * 1.08
+    if not is_on_ring or (palate - @boat.pose.center).length() < 200 { continue }
+
+    color = @close_up(palate, 20, 16).color_at(palate)
+    expect is_pink(color) and color.b > color.g - 0.1
+    crossed += 1
+  }
+
+  crossed
+}
+
+test "on any lake and route, and with any camera, a ring is gold and hides no yawn's start" (
+  seed: Int,
+  start: lake.Spot,
+  hops: [Hop; 3],
+  style: camera.Style,
+) {
+  set_time_limit(120s)
+  var film = film_at(0, style, seed, route_from(start, hops), drowse: 2), rings = 0, yawns = 0
+  while rings < 40 or yawns < 10 {
+    film.advance()
+    for index, member in film.night.hippos {
+      if member.seen_within() <= 175 { continue }
+      (center, reach) = (film.looks[index].pose.center, F32(member.seen_within()))
+      if film.check_ring(center, reach) { rings += 1 }
+      yawns += film.check_yawns_on_ring(center, reach)
+    }
+  }
+}
+
 test "her lantern is the brightest thing on a still lake" {
   film = film_at(20)
   picture = film.picture()
