@@ -24,6 +24,9 @@ These hold on any route and with any `--drowse`, at the shore too.
 9. The diary tells exactly what the frames show, and asking for it changes no frame.
 10. A route gives the same film and the same diary whichever line ends it has, and no stop is lost
     to a comment on the line before it.
+11. A gleam's ring is gold with every camera, and never hides the start of a yawn. Over dark water,
+    at the default width and wider, the brightest part of its rim has a hue of 35 to 55 degrees, at
+    least 170 of red, and at most half as much blue as red.
 
 ## Other rules
 - Her yawn is caught only by her patient, so every round begins with one mouth. At a `wake` stop,

@@ -113,14 +113,15 @@ A tick is one frame, and a length is the closest that two hippos lie.
 
 - **A yawn** lasts 16 ticks, and the mouth is open from tick 3 through 13. Ten ticks of rest follow.
 - **The mist** hides a dull yawn beyond 1.75 lengths. Each of the four teeth adds 1.25 when it's
-  newly cleaned, which fades over 500 ticks. A gold ring shows how far a gleam reaches.
+  newly cleaned, which fades over 500 ticks. A gold ring shows how far a gleam reaches, and passes
+  under the mouths that it crosses.
 - **A gleam dazzles** a resting hippo, which starts its rest over. That's what tears the waves.
 - **A hippo dozes** after ten yawns, and sinks a little, until the lake is still.
 - **She** needs three ticks for a tooth, and stays with a patient until all four are done. When she
   picks her own, she likes dull teeth about eleven lengths off, ahead of the wave and away from the
   shore.
 - **The pigments** are rose madder and coral, drying through cobalt violet to ultramarine, on
-  indigo.
+  indigo. A gleam is gamboge.
 
 ## What's proved
 These hold on every lake and route, and with any `--drowse N`. The claims about one tick are in
@@ -160,7 +161,8 @@ is proved:
 ## What's only tested
 - That waves circle near where she has worked, on four seeds, and that the route above makes
   spirals. Both depend on the tuning.
-- How a route's file is read, and that the default night's frames are what they were before routes.
+- How a route's file is read, with any mixture of line ends.
+- That the default night's frames don't change by accident. They're compared with a checksum.
 - The diary. It's compared with a slow watcher that does its own counting, on generated lakes,
   routes and drowses, and it changes no saved frame.
 - That she picks her patients as described, and reaches them while the waves are running.
@@ -169,7 +171,8 @@ is proved:
   - her arm at the tooth while she works and otherwise in the boat, on every frame of two films;
   - her head nodding and her lantern dimming as she drowses, and her mouth opening as she yawns;
   - pink open mouths, white clean tusks and yellow dull ones, and the twinkle in a shut mouth;
-  - the gold ring at the distance that a gleam reaches;
+  - the ring at the distance that a gleam reaches, gold at each camera's scale on generated lakes
+    and routes, and the pink of each yawn that begins on it;
   - paint that blooms around open mouths and dries to violet, and mist that drifts;
   - each hippo where it lies, lower when it dozes, and at the right scale for each camera.
 - That hippos are drawn clear of each other and her boat, and all but her patient clear of her arm.

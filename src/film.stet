@@ -99,6 +99,14 @@ fn Film.paint(self, edit band: Canvas) {
   }
 
   for look in @looks { hippo_art.paint_body(edit band, look.pose, look.afloat) }
+
+  // Mouths are painted over the gleams, so that a ring never hides the start of a yawn.
+  for index, member in @night.hippos {
+    if member.seen_within() > hippo.plain_sight {
+      washes.paint_gleam(edit band, @looks[index].pose.center, F32(member.seen_within()))
+    }
+  }
+
   for index, member in @night.hippos {
     hippo_art.paint_mouth(edit band, member, @looks[index].pose)
   }
@@ -117,10 +125,6 @@ fn Film.brush_place(self) -> Vec2 {
 
 // Clean teeth twinkle even in a shut mouth, which shows where she has been.
 fn paint_shine(edit band: Canvas, member: Hippo, pose: Pose) {
-  if member.seen_within() > hippo.plain_sight {
-    washes.paint_gleam(edit band, pose.center, F32(member.seen_within()))
-  }
-
   for tooth, shine in member.teeth {
     if shine == 0 { continue }
     radius = hippo_art.polish(member, tooth) * mix(26, 48, hippo_art.gape(member.mood))

@@ -51,7 +51,10 @@ pub fn circle(center: Vec2, radius: F32) -> List<Vec2> {
   List.filled_by(24, step => center + direction(F32(step * 15).to_radians()) * radius)
 }
 
-pub fn is_pink(color: Rgb) -> Bool { color.r > 0.7 and color.r > color.g + 0.1 }
+// Gold is redder than it's green too, but has far less blue.
+pub fn is_pink(color: Rgb) -> Bool {
+  color.r > 0.7 and color.r > color.g + 0.1 and color.b > color.g - 0.1
+}
 
 // A hue of 35 to 55 degrees, at least 170 of red, and at most half as much blue as red.
 pub fn is_gold(color: Rgb) -> Bool {

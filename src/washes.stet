@@ -11,10 +11,13 @@ const rose_madder = rgb(0.95, 0.25, 0.42)
 const coral = rgb(1, 0.42, 0.36)
 const cobalt_violet = rgb(0.48, 0.16, 0.55)
 const ultramarine = rgb(0.12, 0.17, 0.5)
-const naples_yellow = rgb(1, 0.84, 0.55)
+const gamboge = rgb(1, 0.73, 0.12)
 const mist_gray = rgb(0.5, 0.58, 0.7)
 
 const bloom_ticks = 26
+
+// A rim is widened by one pixel of the default wide picture, or a small one would be lost.
+const rim_core: F32 = 5
 
 pub fn paint_water(edit band: Canvas) {
   band.paint_all((edit dab) => {
@@ -55,13 +58,15 @@ pub fn paint_bloom(edit band: Canvas, center: Vec2, age: Int) {
   })
 }
 
-// The light of clean teeth in the mist, out to the farthest hippo that can see them.
+// The light of clean teeth in the mist, out to the farthest hippo that can see them. It's paint
+// and not a glow, since the water's blue would show through a glow and turn it gray.
 pub fn paint_gleam(edit band: Canvas, center: Vec2, radius: F32) {
   band.paint(center, radius * 1.1, (edit dab) => {
-    reach = (dab.at - center).length() / (radius * mix(0.98, 1.08, dab.paper))
+    edge = radius * mix(0.98, 1.08, dab.paper)
+    reach = (dab.at - center).length() / edge
     if reach < 1 {
-      rim = smoothstep(0.93, 0.985, reach) * smoothstep(1, 0.98, reach)
-      dab.glow(naples_yellow * (0.22 * (1 - reach) + 0.42 * rim))
+      rim = smoothstep(0.93, 0.97, reach + rim_core / edge) * smoothstep(1, 0.98, reach)
+      dab.tint(gamboge, 0.22 * (1 - reach) + 0.95 * rim)
     }
   })
 }

@@ -9,8 +9,8 @@ test "$(head -n 3 night.ppm | tr '\n' ' ')" = "P6 100 60 255 "
 test "$(wc -c < night.ppm)" -eq $((720 * 18014))
 cat frames/*.ppm | cmp - night.ppm
 
-# It's the same night, byte for byte, as before there were routes.
-test "$(cksum < night.ppm)" = "1469265894 12970080"
+# It hasn't changed by accident. A change to how it's painted needs a new checksum here.
+test "$(cksum < night.ppm)" = "3550623841 12970080"
 
 # So is a night on which she's told to drowse for 30 frames.
 "$PROGRAM" --width 100 --drowse 30 | cmp - night.ppm
