@@ -253,6 +253,37 @@ test "on any route, each mouth is in view and clear of the rest, and she works w
   }
 }
 
+const half_a_close_pixel: F32 = 0.625
+
+// Where a hippo last got to by a move that could be seen, and what that move was.
+data Trail { at: Vec2, move: Vec2 = shading.vec2(0, 0) }
+
+// Plays on. Once she has neither rowed nor brushed for twelve frames, no hippo may go back on its
+// last move, however slowly.
+fn Film.check_settling(edit self, ticks: Int) {
+  var trails = @looks.map(look => Trail { at: look.pose.center }), rested = 0
+  for _ in 0..ticks {
+    @advance()
+    rested = if @night.her.task is :rowing | :brushing(_) { 0 } else { rested + 1 }
+    for index, look in @looks {
+      at = look.pose.center
+      move = at - trails[index].at
+      if rested < 12 {
+        trails[index] = Trail { at }
+      } else if move.length() > half_a_close_pixel {
+        expect move.dot(trails[index].move) >= 0
+        trails[index] = Trail { at, move }
+      }
+    }
+  }
+}
+
+test "a hippo that's crowded against her resting boat doesn't shiver" {
+  (seed, ticks) = each((141, 220), (151, 60), (152, 60), (180, 60), (244, 550))
+  var film = Film.new(seed, :close)
+  film.check_settling(ticks)
+}
+
 test "in each corner and on each shore, the story shows her yawn and the close camera her boat" {
   (x, y) = each((0, 0), (480, 0), (959, 0), (0, 288), (959, 288), (0, 575), (480, 575), (959, 575))
   style = each(camera.Style.story, :close)
