@@ -259,15 +259,19 @@ const half_a_close_pixel: F32 = 0.625
 data Trail { at: Vec2, move: Vec2 = shading.vec2(0, 0) }
 
 // Plays on. Once she has neither rowed nor brushed for twelve frames, no hippo may go back on its
-// last move, however slowly.
+// last move, however slowly. If she turns on the spot to a new patient, a hippo may dodge the boat,
+// and drift back once it has swung round.
 fn Film.check_settling(edit self, ticks: Int) {
-  var trails = @looks.map(look => Trail { at: look.pose.center }), rested = 0
+  var trails = @looks.map(look => Trail { at: look.pose.center }), rested = 0, since_turn = 0
   for _ in 0..ticks {
+    patient = @night.her.patient
     @advance()
     rested = if @night.her.task is :rowing | :brushing(_) { 0 } else { rested + 1 }
+    since_turn = if @night.her.patient == patient { since_turn + 1 } else { 0 }
     for index, look in @looks {
       at = look.pose.center
       move = at - trails[index].at
+      if since_turn == 0 or since_turn == 8 { trails[index] = Trail { at: trails[index].at } }
       if rested < 12 {
         trails[index] = Trail { at }
       } else if move.length() > half_a_close_pixel {
@@ -282,6 +286,19 @@ test "a hippo that's crowded against her resting boat doesn't shiver" {
   (seed, ticks) = each((141, 220), (151, 60), (152, 60), (180, 60), (244, 550))
   var film = Film.new(seed, :close)
   film.check_settling(ticks)
+}
+
+test "on any lake and route, hippos settle beside her resting boat" (
+  seed: Int,
+  start: lake.Spot,
+  hops: [Hop; 6],
+  has_route: Bool,
+  drowse: Drowse,
+) {
+  set_time_limit(120s)
+  plan = if has_route { route_from(start, hops) } else { "" }
+  var film = film_at(0, :wide, seed, plan, drowse)
+  film.check_settling(600)
 }
 
 test "in each corner and on each shore, the story shows her yawn and the close camera her boat" {
