@@ -5,6 +5,10 @@
   yawn? It would still be resting nine frames into her yawn, so the exact wait, the catch and rule 2
   can't all hold. For now the wait gives way. The other choices are a rest that's cut short, or a
   yawn of hers that nobody catches.
+- A route can have her turn on the spot, from a `wake` stop to a hippo that's already within reach.
+  She hasn't rowed, but her boat swings, and hippos have to keep clear of it. For now each one in
+  the way dodges once, lies still for ten frames, and may then drift back. Is that out-and-back
+  allowed by rule 12? The other choice is that it stays where it dodged to until she next works.
 
 ## Rules that must always hold
 These hold on any route and with any `--drowse`, at the shore too.
@@ -27,6 +31,9 @@ These hold on any route and with any `--drowse`, at the shore too.
 11. A gleam's ring is gold with every camera, and never hides the start of a yawn. Over dark water,
     at the default width and wider, the brightest part of its rim has a hue of 35 to 55 degrees, at
     least 170 of red, and at most half as much blue as red.
+12. Once she has neither rowed nor brushed for twelve frames, no hippo swings to and fro by more
+    than half a pixel of the `close` picture at the default width. It may still drift back toward
+    its place, and it still keeps clear of her boat, her arm and its neighbors.
 
 ## Other rules
 - Her yawn is caught only by her patient, so every round begins with one mouth. At a `wake` stop,
@@ -39,6 +46,8 @@ These hold on any route and with any `--drowse`, at the shore too.
   of another, and only her patient ever lies under her arm. None is pushed out of the `wide`
   picture. One that's wedged, or on a route is swept two lengths away, jumps to a gap near its
   place.
+- From her eleventh frame of rest, a hippo drifts only straight toward its place, and stops short of
+  whatever is in its way. So it may lie a little astray until she next rows or brushes.
 - Their making room is only paint, and so is the drifting mist. Neither changes who sees whom.
 - The `close` camera may crop out the yawn that a hippo caught. The other two never do.
 - Frames are never printed to a terminal. The command asks for `--out` or a pipe, and exits with 2.

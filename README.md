@@ -177,6 +177,8 @@ is proved:
   - each hippo where it lies, lower when it dozes, and at the right scale for each camera.
 - That hippos are drawn clear of each other and her boat, and all but her patient clear of her arm.
   That's tried on generated routes and drowses too, at the shore and with stops close together.
+- That hippos settle beside her resting boat, and none swings to and fro. Each is followed from
+  frame to frame, on generated lakes, routes and drowses.
 - That the `story` and `wide` cameras show the whole of every yawn, and that `close` never loses
   her.
 - The command: each option reaches the frames, printed and saved frames are the same, a terminal

@@ -20,6 +20,8 @@ const lantern = vec2(-58, 0)
 const shoulder = vec2(-2, 15)
 const idle_brush = vec2(22, 7)
 
+pub const turning_ticks = 10  // After this many, even a half turn has under half a degree to go.
+
 pub data Boat { pose: Pose }
 
 // Moves the boat to where she is, and swings it toward her patient.
@@ -27,6 +29,17 @@ pub fn Boat.follow(edit self, at: Vec2, patient: Vec2) {
   toward = @pose.to_own(patient - at + @pose.center)
   turn = toward.y.atan2(toward.x) * 0.45
   @pose = Pose { center: at, facing: @pose.facing.rotate(direction(turn)).normalize_or_zero() }
+}
+
+// The boat as it lies now, and on each later tick of a turn on the spot.
+pub fn Boat.turn_toward(self, patient: Vec2) -> List<Boat> {
+  var turning = self, steps = List<Boat>()
+  for _ in 0..turning_ticks {
+    steps.push(turning)
+    turning.follow(@pose.center, patient)
+  }
+
+  steps
 }
 
 pub fn Boat.keel(self) -> Line { Line { from: @pose.to_lake(stern), to: @pose.center } }

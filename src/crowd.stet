@@ -65,11 +65,14 @@ fn nearest_room(place: Vec2, has_room: fn(Vec2) -> Bool) -> Vec2 {
   panic("there's always open water by the shore")
 }
 
-// Where her patient goes to make room for the boat. `seat` is where she sits, once she has moored.
-pub fn room_for_patient(place: Vec2, home: Vec2, keel: Line, seat: Vec2?) -> Vec2 {
-  nearest_room(keel.push_aside(place), spot => {
+// Where her patient goes to make room for the boat, as it lies now and through any turn that it's
+// making. `seat` is where she sits, once she has moored.
+pub fn room_for_patient(place: Vec2, home: Vec2, keels: [Line], seat: Vec2?) -> Vec2 {
+  require keels.size > 0
+
+  nearest_room(keels[0].push_aside(place), spot => {
     is_out_of_reach = seat is some(her) and (spot - her).length() > her_reach
-    is_clear(spot, [keel]) and (spot - home).length() <= leash and not is_out_of_reach
+    is_clear(spot, keels) and (spot - home).length() <= leash and not is_out_of_reach
   })
 }
 
@@ -86,13 +89,14 @@ fn gap_near(home: Vec2, places: [Vec2], patient: Size, lines: [Line]) -> Vec2 {
 }
 
 // Shoves hippos clear of the lines, the edges of the picture and each other, apart from her
-// patient, which stays put.
+// patient, which stays put. If `is_turning`, the lines are all those of a turn on the spot.
 pub fn make_room(
   edit places: [Vec2],
   homes: [Vec2],
   patient: Size,
   lines: [Line],
   is_leashed: Bool = true,
+  is_turning: Bool = false,
 ) {
   require homes.size == places.size and patient < places.size
 
@@ -110,6 +114,11 @@ pub fn make_room(
     before = places[index]
     is_in_the_way = index != patient and not is_clear(before, lines)
     if is_in_the_way {
+      // Pushed sideways from each line of a turn to the next, a hippo would be swept right round.
+      if is_turning {
+        places[index] = nearest_room(before, spot => is_clear(spot, lines))
+      }
+
       for line in lines { places[index] = line.push_aside(places[index]) }
       places[index] = keep_in_picture(places[index])
       pushes[index] = (pushes[index] + 1) % patience
@@ -132,5 +141,29 @@ pub fn make_room(
     }
 
     if is_in_the_way or places[index] != before { unsettled.push_back(index) }
+  }
+}
+
+// Where a hippo would be a tick later, if nothing were in its way.
+pub fn drift(place: Vec2, home: Vec2) -> Vec2 { place.mix(home, 0.2) }
+
+// Lets each hippo drift, but only into open water. Nothing is shoved, so none can be sent back.
+pub fn settle(edit places: [Vec2], homes: [Vec2], patient: Size, long_keel: Line, lines: [Line]) {
+  require homes.size == places.size
+
+  for index, home in homes {
+    spot = drift(places[index], home)
+    if spot == places[index] { continue }
+    is_off_the_boat = if index == patient {
+      is_clear(spot, [long_keel])
+    } else {
+      is_clear(spot, lines)
+    }
+
+    is_off_the_herd = every other in 0..places.size {
+      other == index or way_out(spot, places[other]) is none
+    }
+
+    if is_off_the_boat and is_off_the_herd { places[index] = spot }
   }
 }

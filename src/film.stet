@@ -4,13 +4,16 @@ import shading { Vec2, direction, mix, vec2 }
 import ./boat { Boat }
 import ./camera { Camera }
 import ./canvas { Canvas }
-import ./crowd
+import ./crowd { Line }
 import ./hippo { Hippo }
 import ./hippo_art { Pose }
 import ./hygienist { Drowse, usual_drowse }
 import ./night { Night }
 import ./route { Stop }
 import ./washes
+
+// For this many ticks after she stops work, hippos still shove each other on their way home.
+const jostling_ticks = 10
 
 // What a picture needs to know about a hippo, beyond what the night does.
 data Look { pose: Pose, afloat: F32 = 1, yawned_at: Size? = none }
@@ -21,6 +24,8 @@ pub type Film {
   boat: Boat,
   camera: Camera,
   tick: Size = 0,
+  worked_at: Size = 0,  // the last tick on which she rowed or brushed
+  turned_at: Size = 0,  // the last tick on which she turned to a new patient
 }
   claim @looks.size == @night.hippos.size
 
@@ -38,25 +43,29 @@ pub fn Film.new(
 
   boat = Boat { pose: Pose { center: canvas.place(night.her.at), facing: vec2(1, 0) } }
   var film = Film { night, looks, boat, camera: Camera.new(style, night) }
-  film.make_room()
+  film.make_room([boat])
   film
 }
 
 pub fn Film.advance(edit self) uses nothing {
+  last_patient = @night.her.patient
   @night.tick()
   @tick += 1
-  @boat.follow(canvas.place(@night.her.at), canvas.place(@night.hippos[@night.her.patient].at))
+  if @night.her.task is :rowing | :brushing(_) { @worked_at = @tick }
+  if @night.her.patient != last_patient { @turned_at = @tick }
+  @boat.follow(canvas.place(@night.her.at), @patient_home())
   for index, member in @night.hippos {
     edit look = @looks[index]
-    look.pose.center = look.pose.center.mix(canvas.place(member.at), 0.2)
     if member.mood is :yawning(0) { look.yawned_at = @tick }
     is_dozing = member.yawns_left == 0 and not member.is_yawning()
     look.afloat = mix(look.afloat, if is_dozing { 0.5 } else { 1 }, 0.1)
   }
 
-  @make_room()
+  @move_hippos()
   @camera.follow(@night, @yawners())
 }
+
+fn Film.patient_home(self) -> Vec2 { canvas.place(@night.hippos[@night.her.patient].at) }
 
 fn Film.yawners(self) -> List<Vec2> {
   var places = List<Vec2>()
@@ -67,20 +76,54 @@ fn Film.yawners(self) -> List<Vec2> {
   places
 }
 
+// A hippo that drifts home and is shoved back, tick after tick, shivers. So once she's at rest,
+// nothing is shoved unless she turns on the spot. Then they make room for the whole turn at once,
+// and lie still until it's over.
+fn Film.move_hippos(edit self) {
+  if @tick - @worked_at <= jostling_ticks {
+    for index, member in @night.hippos {
+      edit pose = @looks[index].pose
+      pose.center = crowd.drift(pose.center, canvas.place(member.at))
+    }
+
+    @make_room([@boat])
+  } else if @tick == @turned_at {
+    @make_room(@boat.turn_toward(@patient_home()))
+  } else if @tick - @turned_at >= boat.turning_ticks {
+    @settle()
+  }
+}
+
 // Her patient makes room first, since where it lies decides where her arm is. A route can
 // name one that's right under the bow, and that mustn't yawn around her brush while it's idle.
-fn Film.make_room(edit self) {
+// `boats` has the boat as it lies now, and then any later steps of its turn.
+fn Film.make_room(edit self, boats: [Boat]) {
+  require boats.size > 0
+
   patient = @night.her.patient
   var places = @looks.map(look => look.pose.center)
   homes = @night.hippos.map(member => canvas.place(member.at))
   seat = if @night.her.task is :rowing { none } else { some(@boat.pose.center) }
-  places[patient] = crowd.room_for_patient(places[patient], homes[patient], @boat.long_keel(), seat)
+  keels = boats.map(one => one.long_keel())
+  places[patient] = crowd.room_for_patient(places[patient], homes[patient], keels, seat)
   @looks[patient].pose.center = places[patient]
 
   // With no stops, the leash would very rarely be pulled, and those films mustn't change.
-  lines = [@boat.keel(), @boat.arm(@brush_place())]
-  crowd.make_room(edit places, homes, patient, lines, is_leashed: not @night.stops.is_empty())
+  is_leashed = not @night.stops.is_empty()
+  lines = boats.flat_map(one => @keel_and_arm(one))
+  crowd.make_room(edit places, homes, patient, lines, is_leashed, is_turning: boats.size > 1)
   for index, place in places { @looks[index].pose.center = place }
+}
+
+fn Film.settle(edit self) {
+  var places = @looks.map(look => look.pose.center)
+  homes = @night.hippos.map(member => canvas.place(member.at))
+  crowd.settle(edit places, homes, @night.her.patient, @boat.long_keel(), @keel_and_arm(@boat))
+  for index, place in places { @looks[index].pose.center = place }
+}
+
+fn Film.keel_and_arm(self, one: Boat) -> List<Line> {
+  [one.keel(), one.arm(one.brush_place(@night.her.task, @tooth_place()))]
 }
 
 // Returns the current frame as a PPM file.
@@ -117,11 +160,12 @@ fn Film.paint(self, edit band: Canvas) {
   for index, member in @night.hippos { paint_shine(edit band, member, @looks[index].pose) }
 }
 
-fn Film.brush_place(self) -> Vec2 {
+fn Film.tooth_place(self) -> Vec2 {
   her = @night.her
-  tooth = hippo_art.tooth_place(@night.hippos[her.patient], @looks[her.patient].pose, her.tooth)
-  @boat.brush_place(her.task, tooth)
+  hippo_art.tooth_place(@night.hippos[her.patient], @looks[her.patient].pose, her.tooth)
 }
+
+fn Film.brush_place(self) -> Vec2 { @boat.brush_place(@night.her.task, @tooth_place()) }
 
 // Clean teeth twinkle even in a shut mouth, which shows where she has been.
 fn paint_shine(edit band: Canvas, member: Hippo, pose: Pose) {

@@ -288,6 +288,25 @@ test "a hippo that's crowded against her resting boat doesn't shiver" {
   film.check_settling(ticks)
 }
 
+test "when she turns on the spot to her next stop, hippos dodge once and stay clear of the boat" {
+  (seed, plan) = each(
+    (15, "wake 293 193\nwake 283 211"),
+    (44, "wake 754 0\nwake 741 10"),
+    (57, "wake 303 361\nwake 293 380"),
+    (63, "wake 482 384\nwake 478 376"),
+    (70, "wake 874 357\nwake 873 346"),
+  )
+
+  var film = film_at(0, :wide, seed, plan, drowse: 2), watched = copy film
+  watched.check_settling(120)
+  expect watched.turned_at > watched.worked_at + 12
+  for _ in 0..120 {
+    film.advance()
+    film.check_room()
+    film.check_brush()
+  }
+}
+
 test "on any lake and route, hippos settle beside her resting boat" (
   seed: Int,
   start: lake.Spot,

@@ -10,7 +10,7 @@ test "$(wc -c < night.ppm)" -eq $((720 * 18014))
 cat frames/*.ppm | cmp - night.ppm
 
 # It hasn't changed by accident. A change to how it's painted needs a new checksum here.
-test "$(cksum < night.ppm)" = "3550623841 12970080"
+test "$(cksum < night.ppm)" = "2504903430 12970080"
 
 # So is a night on which she's told to drowse for 30 frames.
 "$PROGRAM" --width 100 --drowse 30 | cmp - night.ppm
