@@ -1,10 +1,6 @@
 # Notes
 
 ## Open questions
-- With `--drowse` 0 or 1, may she wait a frame or two longer when her patient was among the last to
-  yawn? It would still be resting nine frames into her yawn, so the exact wait, the catch and rule 2
-  can't all hold. For now the wait gives way. The other choices are a rest that's cut short, or a
-  yawn of hers that nobody catches.
 - A route can have her turn on the spot, from a `wake` stop to a hippo that's already within reach.
   She hasn't rowed, but her boat swings, and hippos have to keep clear of it. For now each one in
   the way dodges once, lies still for ten frames, and may then drift back. Is that out-and-back
@@ -39,8 +35,8 @@ These hold on any route and with any `--drowse`, at the shore too.
 - Her yawn is caught only by her patient, so every round begins with one mouth. At a `wake` stop,
   that stop's hippo counts as her patient.
 - She waits `--drowse` ticks beside her patient on a still lake before she yawns. If it couldn't
-  then catch her yawn, she waits just until it could. Meanwhile her head and her lantern stay as
-  they were: low with 1, and untouched with 0.
+  then catch her yawn, she waits just until it could, with or without a route. Meanwhile her head
+  and her lantern stay as they were: low with 1, and untouched with 0.
 - A dull yawn is caught sooner by nearer hippos. It can't be caught in its first four ticks.
 - Hippos make room for her boat, her arm and each other, and then drift back. None is drawn on top
   of another, and only her patient ever lies under her arm. None is pushed out of the `wide`

@@ -386,6 +386,15 @@ test "the diary of a drowse on another lake, from --start" with scenarios {
   )
 }
 
+test "with no drowse, her wait gives way to her patient's rest" with scenarios {
+  set_time_limit(120s)
+  expected = """
+    3822 still 7960
+    3824 yawn 475 191
+    """
+  check_diary("--diary --seed 2 --drowse 0 --start 3820 --frames 6", "", expected)
+}
+
 test "--drowse reaches the frames, and 30 changes nothing" with scenarios {
   with_tool(() => {
     drowse = each(0, 30, 120)
@@ -481,4 +490,12 @@ test "an error's line number counts CR LF as one line end, and CR CR or LF CR as
     refused = run_command("--diary --route route.txt")
     expect refused.exit_code == 2 and refused.stdout == "" and refused.stderr.contains("line 4 ")
   })
+}
+
+test "the diary beside close frames of a hippo that's crowded against her boat" with scenarios {
+  check_diary(
+    "--diary --seed 141 --start 44 --frames 10 --camera close --out frames",
+    "",
+    "52 yawn 505 285",
+  )
 }
