@@ -13,7 +13,8 @@ yawns, and starts it again.
     tmp/main --start 359 --frames 1 --camera close > tmp/patient.ppm
 
 Without `--out`, the frames are printed one after another, for a player or an encoder to read.
-With it, frames of the same number that are already in the folder are replaced.
+They're never printed to a terminal: the command asks for `--out` or a pipe, and exits with 2. With
+`--out`, frames of the same number that are already in the folder are replaced.
 
 - Old frames are never removed. If you save a short film over a longer one, the old film's later
   frames stay, and a player will run on into them. Use a new folder for each film.
