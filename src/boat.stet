@@ -1,7 +1,6 @@
 // The hygienist as she's seen: her boat, oars, lantern and brush.
 import shading { Vec2, cos, direction, mix, rgb, saturate, sin, smoothstep, vec2 }
 import ./canvas { Canvas, Dab, disc, oval, stroke }
-import ./crowd { Line }
 import ./hippo_art { Pose }
 import ./hygienist { Hygienist, Task }
 
@@ -23,6 +22,9 @@ const idle_brush = vec2(22, 7)
 pub const turning_ticks = 10  // After this many, even a half turn has under half a degree to go.
 
 pub data Boat { pose: Pose }
+
+// Her keel or her arm, which hippos have to keep clear of.
+pub data Line { from: Vec2, to: Vec2 }
 
 // Moves the boat to where she is, and swings it toward her patient.
 pub fn Boat.follow(edit self, at: Vec2, patient: Vec2) {

@@ -1,8 +1,11 @@
 // How hippos make room for her boat, her arm and each other. It only changes where they're drawn.
 import shading { Vec2, direction, sqrt, vec2 }
-import ./hippo_art { mouth_radius }
+import ./boat { Boat, Line, turning_ticks }
+import ./canvas
+import ./hippo_art { Pose, mouth_radius }
 import ./hygienist
 import ./lake
+import ./night { Night }
 
 // An open mouth extends 60 from the middle of its hippo.
 const clearance: F32 = 68   // from the middle of a hippo to her keel or her arm
@@ -21,15 +24,120 @@ const her_reach = F32(hygienist.arm_length) + 10
 // Two hippos that are both this near to where they belong can't be crowding each other.
 const near_home = (F32(lake.spacing) - elbow_room) / 2
 
-// Her keel or her arm.
-pub data Line { from: Vec2, to: Vec2 }
+// Once she has been at rest for this many ticks, no hippo may swing to and fro.
+const settled_by = 12
+
+// A swing is a move that goes back on the one before it. So the shoving has to be over for two
+// moves, those of her eleventh and twelfth ticks of rest.
+const jostling_ticks = settled_by - 2
+
+// What the hippos do on one tick. One that drifted home and was shoved back, tick after tick, would
+// shiver, so they only do both while she's at work and just after.
+type Motion =
+  | jostling     // They drift home, and are shoved out of the way again.
+  | dodging      // She has begun to turn on the spot, and they make room for all of that turn.
+  | lying_still  // They wait for the boat to swing round.
+  | settling     // They drift home, but only into open water.
+
+fn motion(ticks_at_rest: Int, ticks_since_turn: Int) -> Motion {
+  if ticks_at_rest <= jostling_ticks { return :jostling }
+  if ticks_since_turn == 0 { return :dodging }
+  if ticks_since_turn < turning_ticks { :lying_still } else { :settling }
+}
+
+// Where each of the night's hippos is drawn.
+pub type Crowd {
+  pub readonly centers: List<Vec2>,
+  homes: List<Vec2>,  // where each would be, if nothing had pushed it aside
+  facings: List<Vec2>,
+  patient: Size,
+  has_route: Bool,
+  worked_at: Size = 0,  // the last tick on which she rowed or brushed
+  turned_at: Size = 0,  // the last tick on which she turned to a new patient
+}
+  claim @homes.size == @centers.size and @facings.size == @centers.size
+  claim @patient < @centers.size
+
+pub fn Crowd.new(night: Night, boat: Boat) -> Crowd {
+  claim result.centers.size == night.hippos.size
+
+  homes = night.hippos.map(member => canvas.place(member.at))
+  facings =
+    List.filled_by(homes.size, index => direction((shading.random(index) * 360).to_radians()))
+  has_route = not night.stops.is_empty()
+  var crowd = Crowd { centers: homes, homes, facings, patient: night.her.patient, has_route }
+  crowd.make_room(night, [boat], is_turning: false)
+  crowd
+}
+
+pub fn Crowd.pose(self, index: Size) -> Pose {
+  require index < @centers.size
+
+  Pose { center: @centers[index], facing: @facings[index] }
+}
+
+// Where the head of her brush is, which depends on where her patient is drawn.
+pub fn Crowd.brush_place(self, night: Night, boat: Boat) -> Vec2 {
+  require night.hippos.size == @centers.size
+
+  tooth = hippo_art.tooth_place(night.hippos[@patient], @pose(@patient), night.her.tooth)
+  boat.brush_place(night.her.task, tooth)
+}
+
+// Moves the hippos on to this tick, which the night and the boat have already reached.
+pub fn Crowd.follow(edit self, night: Night, boat: Boat, tick: Size) {
+  require night.hippos.size == @centers.size
+  claim @centers.size == old @centers.size
+
+  if night.her.task is :rowing | :brushing(_) { @worked_at = tick }
+  if night.her.patient != @patient { @turned_at = tick }
+  @patient = night.her.patient
+
+  match motion(tick - @worked_at, tick - @turned_at) {
+    :jostling => {
+      for index, home in @homes { @centers[index] = drift(@centers[index], home) }
+      @make_room(night, [boat], is_turning: false)
+    }
+    :dodging => @make_room(night, boat.turn_toward(@homes[@patient]), is_turning: true)
+    :lying_still => {}
+    :settling => @settle(boat.long_keel(), @keel_and_arm(night, boat))
+  }
+}
+
+// Her patient makes room first, since where it lies decides where her arm is. A route can
+// name one that's right under the bow, and that mustn't yawn around her brush while it's idle.
+// `boats` has the boat as it lies now, and then any later steps of its turn.
+fn Crowd.make_room(edit self, night: Night, boats: [Boat], is_turning: Bool) {
+  require night.hippos.size == @centers.size and boats.size > 0
+  claim @centers.size == old @centers.size
+
+  seat = if night.her.task is :rowing { none } else { some(boats[0].pose.center) }
+  keels = boats.map(boat => boat.long_keel())
+  @centers[@patient] = room_for_patient(@centers[@patient], @homes[@patient], keels, seat)
+
+  lines = boats.flat_map(boat => @keel_and_arm(night, boat))
+  shove_clear(
+    edit @centers,
+    @homes,
+    @patient,
+    lines,
+    is_leashed: @has_route,
+    is_turning: is_turning,
+  )
+}
+
+fn Crowd.keel_and_arm(self, night: Night, boat: Boat) -> List<Line> {
+  require night.hippos.size == @centers.size
+
+  [boat.keel(), boat.arm(@brush_place(night, boat))]
+}
 
 // Moves a hippo sideways until it's clear. Pushed ahead of the bow, it would be carried along.
-pub fn Line.push_aside(self, place: Vec2) -> Vec2 {
-  ahead = (@to - @from).normalize() else vec2(1, 0)
-  along = (place - @from).dot(ahead)
-  across = (place - @from).dot(ahead.perpendicular())
-  beyond = along - along.clamp(0, (@to - @from).length())
+fn push_aside(place: Vec2, line: Line) -> Vec2 {
+  ahead = (line.to - line.from).normalize() else vec2(1, 0)
+  along = (place - line.from).dot(ahead)
+  across = (place - line.from).dot(ahead.perpendicular())
+  beyond = along - along.clamp(0, (line.to - line.from).length())
   if vec2(beyond, across).length() >= clearance - slack { return place }
 
   side: F32 = if across < 0 { -1 } else { 1 }
@@ -50,7 +158,7 @@ fn keep_in_picture(place: Vec2) -> Vec2 {
 }
 
 fn is_clear(place: Vec2, lines: [Line]) -> Bool {
-  keep_in_picture(place) == place and lines.all(line => line.push_aside(place) == place)
+  keep_in_picture(place) == place and lines.all(line => push_aside(place, line) == place)
 }
 
 // Searches outward in circles.
@@ -67,10 +175,10 @@ fn nearest_room(place: Vec2, has_room: fn(Vec2) -> Bool) -> Vec2 {
 
 // Where her patient goes to make room for the boat, as it lies now and through any turn that it's
 // making. `seat` is where she sits, once she has moored.
-pub fn room_for_patient(place: Vec2, home: Vec2, keels: [Line], seat: Vec2?) -> Vec2 {
+fn room_for_patient(place: Vec2, home: Vec2, keels: [Line], seat: Vec2?) -> Vec2 {
   require keels.size > 0
 
-  nearest_room(keels[0].push_aside(place), spot => {
+  nearest_room(push_aside(place, keels[0]), spot => {
     is_out_of_reach = seat is some(her) and (spot - her).length() > her_reach
     is_clear(spot, keels) and (spot - home).length() <= leash and not is_out_of_reach
   })
@@ -90,7 +198,7 @@ fn gap_near(home: Vec2, places: [Vec2], patient: Size, lines: [Line]) -> Vec2 {
 
 // Shoves hippos clear of the lines, the edges of the picture and each other, apart from her
 // patient, which stays put. If `is_turning`, the lines are all those of a turn on the spot.
-pub fn make_room(
+fn shove_clear(
   edit places: [Vec2],
   homes: [Vec2],
   patient: Size,
@@ -119,7 +227,7 @@ pub fn make_room(
         places[index] = nearest_room(before, spot => is_clear(spot, lines))
       }
 
-      for line in lines { places[index] = line.push_aside(places[index]) }
+      for line in lines { places[index] = push_aside(places[index], line) }
       places[index] = keep_in_picture(places[index])
       pushes[index] = (pushes[index] + 1) % patience
       if pushes[index] == 0 {
@@ -145,25 +253,23 @@ pub fn make_room(
 }
 
 // Where a hippo would be a tick later, if nothing were in its way.
-pub fn drift(place: Vec2, home: Vec2) -> Vec2 { place.mix(home, 0.2) }
+fn drift(place: Vec2, home: Vec2) -> Vec2 { place.mix(home, 0.2) }
 
 // Lets each hippo drift, but only into open water. Nothing is shoved, so none can be sent back.
-pub fn settle(edit places: [Vec2], homes: [Vec2], patient: Size, long_keel: Line, lines: [Line]) {
-  require homes.size == places.size
-
-  for index, home in homes {
-    spot = drift(places[index], home)
-    if spot == places[index] { continue }
-    is_off_the_boat = if index == patient {
-      is_clear(spot, [long_keel])
+fn Crowd.settle(edit self, long_keel: Line, lines: [Line]) {
+  for index, home in @homes {
+    next = drift(@centers[index], home)
+    if next == @centers[index] { continue }
+    is_off_the_boat = if index == @patient {
+      is_clear(next, [long_keel])
     } else {
-      is_clear(spot, lines)
+      is_clear(next, lines)
     }
 
-    is_off_the_herd = every other in 0..places.size {
-      other == index or way_out(spot, places[other]) is none
+    is_off_the_herd = every other in 0..@centers.size {
+      other == index or way_out(next, @centers[other]) is none
     }
 
-    if is_off_the_boat and is_off_the_herd { places[index] = spot }
+    if is_off_the_boat and is_off_the_herd { @centers[index] = next }
   }
 }

@@ -1,9 +1,14 @@
 const keel = Line { from: vec2(-72, 0), to: vec2(0, 0) }
 
+// Hippos that have been pushed from their homes to `centers`, on a route. The first is her patient.
+fn crowd_at(centers: [Vec2], homes: [Vec2]) -> Crowd {
+  Crowd { centers, homes, facings: homes.map(_ => vec2(1, 0)), patient: 0, has_route: true }
+}
+
 test "a hippo dead ahead of the bow moves aside, and isn't carried along" {
-  place = keel.push_aside(vec2(each(-30, 0, 40), 0))
+  place = push_aside(vec2(each(-30, 0, 40), 0), keel)
   expect place.x <= 40 and place.y.abs() > 50
-  expect keel.push_aside(place) == place
+  expect push_aside(place, keel) == place
 }
 
 test "hippos that lie exactly on top of each other part, and her patient stays put" {
@@ -11,10 +16,10 @@ test "hippos that lie exactly on top of each other part, and her patient stays p
   afloat = Line { from: seat + keel.from, to: seat }
   homes = [vec2(100, 0), vec2(100, 100), vec2(100, -100), vec2(200, 0)].map(home => seat + home)
   var places = List.filled(4, homes[0])
-  make_room(edit places, homes, 0, [afloat])
+  shove_clear(edit places, homes, 0, [afloat])
   expect places[0] == homes[0]
   for place in places {
-    expect afloat.push_aside(place) == place
+    expect push_aside(place, afloat) == place
     expect places.count(other => (other - place).length() < 79) == 1
   }
 }
@@ -23,9 +28,9 @@ test "a hippo between the boat and the edge of the picture goes round to where t
   inshore = Line { from: vec2(2328, 110), to: vec2(2400, 110) }
   squeezed = vec2(2364, 100)
   var places = [vec2(2400, 1440), squeezed]
-  make_room(edit places, [places[0], squeezed], 0, [inshore])
+  shove_clear(edit places, [places[0], squeezed], 0, [inshore])
   place = each(places[1], room_for_patient(squeezed, squeezed, [inshore], none))
-  expect place.y >= 66 and inshore.push_aside(place) == place
+  expect place.y >= 66 and push_aside(place, inshore) == place
   expect (place - squeezed).length() < 120
 }
 
@@ -37,7 +42,7 @@ test "a hippo that has been swept far from home comes back, and her patient come
     room_for_patient(seat + vec2(0, 150), homes[0], [afloat], seat),
     seat + vec2(-90, 110),
   ]
-  make_room(edit places, homes, 0, [afloat])
+  shove_clear(edit places, homes, 0, [afloat])
   expect (places[0] - seat).length() <= 110 and places[1] == homes[1]
 }
 
@@ -45,9 +50,22 @@ test "a settling hippo drifts home through open water, and stops short of the bo
   seat = vec2(2400, 1440)
   afloat = Line { from: seat + keel.from, to: seat }
   homes = [vec2(100, 0), vec2(-30, 20), vec2(0, 400), vec2(-100, 400)].map(home => seat + home)
-  var places = [vec2(100, 40), vec2(-30, 120), vec2(0, 400), vec2(100, 400)].map(at => seat + at)
-  for _ in 0..60 { settle(edit places, homes, 0, afloat, [afloat]) }
-  expect (places[0] - homes[0]).length() < 0.01
-  expect 68 < places[1].y - seat.y < 80
-  expect places[2] == homes[2] and places[3] == seat + vec2(100, 400)
+  astray = [vec2(100, 40), vec2(-30, 120), vec2(0, 400), vec2(100, 400)].map(at => seat + at)
+  var crowd = crowd_at(astray, homes)
+  for _ in 0..60 { crowd.settle(afloat, [afloat]) }
+  expect (crowd.centers[0] - homes[0]).length() < 0.01
+  expect 68 < crowd.centers[1].y - seat.y < 80
+  expect crowd.centers[2] == homes[2] and crowd.centers[3] == seat + vec2(100, 400)
 }
+
+test motion {
+  0, 0   => :jostling
+  10, 0  => :jostling
+  11, 0  => :dodging
+  11, 1  => :lying_still
+  30, 9  => :lying_still
+  11, 10 => :settling
+}
+
+// For the tests of whole films.
+pub fn rest_before_last_turn(crowd: Crowd) -> Int { crowd.turned_at - crowd.worked_at }

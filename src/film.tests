@@ -32,7 +32,7 @@ test "every open mouth shows pink, and no shut one does" {
   film = film_at(each(0, 120, 400))
   picture = film.picture()
   for index, member in film.night.hippos {
-    palate = picture.color_at(film.looks[index].pose.to_lake(shading.vec2(32, 0)))
+    palate = picture.color_at(film.crowd.pose(index).to_lake(shading.vec2(32, 0)))
     if is_open(member) { expect is_pink(palate) }
     if not member.is_yawning() { expect not is_pink(palate) }
   }
@@ -99,7 +99,7 @@ fn Film.check_brush(self) {
   brush = @brush_place()
   is_brushing = @night.her.task is :brushing(_)
   for index, member in @night.hippos {
-    distance = (brush - @looks[index].pose.center).length()
+    distance = (brush - @crowd.centers[index]).length()
     if index == @night.her.patient {
       expect (distance < 55 * hippo_art.gape(member.mood)) == is_brushing
     } else if not is_open(member) and not is_brushing {
@@ -139,7 +139,7 @@ test "in the picture, her arm reaches the tooth while she works, and is otherwis
     her = film.night.her
     seat = canvas.place(her.at)
     patient = film.night.hippos[her.patient]
-    pose = film.looks[her.patient].pose
+    pose = film.crowd.pose(her.patient)
     center = if her.task is :rowing { seat } else { seat.mix(pose.center, 0.6) }
 
     // The brush's handle is thin, so it takes small pixels to follow it.
@@ -165,7 +165,7 @@ test "a hippo that has made room for the boat doesn't close its mouth on her arm
   arm = film.close_up(canvas.place(her.at), 320, 240).places_of(is_her_arm)
   for index, member in film.night.hippos {
     if member.mood is not :yawning(14..=15) { continue }
-    expect arm.all(place => (place - film.looks[index].pose.center).length() > 44)
+    expect arm.all(place => (place - film.crowd.centers[index]).length() > 44)
   }
 }
 
@@ -173,8 +173,8 @@ test "a hippo that has made room for the boat doesn't cover another one's yawn" 
   film = film_at(237, seed: 174)
   for index, member in film.night.hippos {
     if not member.is_yawning() { continue }
-    center = film.looks[index].pose.center
-    expect film.looks.count(look => (look.pose.center - center).length() < 60) == 1
+    center = film.crowd.centers[index]
+    expect film.crowd.centers.count(other => (other - center).length() < 60) == 1
   }
 }
 
@@ -188,15 +188,14 @@ fn Film.check_room(self) {
   shoulder = @boat.pose.to_lake(shading.vec2(-2, 15))
   stern = @boat.pose.to_lake(shading.vec2(-72, 0))
   brush = @brush_place()
-  for index, look in @looks {
-    place = look.pose.center
+  for index, place in @crowd.centers {
     home = canvas.place(@night.hippos[index].at)
     expect distance_to_line(place, stern, @boat.pose.center) > 60
     if index != her.patient { expect distance_to_line(place, shoulder, brush) > 66 }
 
     // Those that haven't moved lie a length apart, as the lake's tests show.
     if (place - home).length() < 1 { continue }
-    expect @looks.count(other => (other.pose.center - place).length() < 75) == 1
+    expect @crowd.centers.count(other => (other - place).length() < 75) == 1
 
     // None is carried off, or is still astray when she has long been at rest somewhere else.
     expect (place - home).length() < 200
@@ -262,14 +261,13 @@ data Trail { at: Vec2, move: Vec2 = shading.vec2(0, 0) }
 // last move, however slowly. If she turns on the spot to a new patient, a hippo may dodge the boat,
 // and drift back once it has swung round.
 fn Film.check_settling(edit self, ticks: Int) {
-  var trails = @looks.map(look => Trail { at: look.pose.center }), rested = 0, since_turn = 0
+  var trails = @crowd.centers.map(at => Trail { at }), rested = 0, since_turn = 0
   for _ in 0..ticks {
     patient = @night.her.patient
     @advance()
     rested = if @night.her.task is :rowing | :brushing(_) { 0 } else { rested + 1 }
     since_turn = if @night.her.patient == patient { since_turn + 1 } else { 0 }
-    for index, look in @looks {
-      at = look.pose.center
+    for index, at in @crowd.centers {
       move = at - trails[index].at
       if since_turn == 0 or since_turn == 8 { trails[index] = Trail { at: trails[index].at } }
       if rested < 12 {
@@ -299,7 +297,7 @@ test "when she turns on the spot to her next stop, hippos dodge once and stay cl
 
   var film = film_at(0, :wide, seed, plan, drowse: 2), watched = copy film
   watched.check_settling(120)
-  expect watched.turned_at > watched.worked_at + 12
+  expect crowd.rest_before_last_turn(watched.crowd) > 12
   for _ in 0..120 {
     film.advance()
     film.check_room()
@@ -373,7 +371,7 @@ test "the story shows the yawns that a gleam starts near the edge of its view" {
   picture = film.picture()
   for index, member in film.night.hippos {
     if member.mood is not :yawning(0) { continue }
-    expect picture.shows(hippo_art.tooth_place(member, film.looks[index].pose, 0))
+    expect picture.shows(hippo_art.tooth_place(member, film.crowd.pose(index), 0))
   }
 }
 
@@ -388,7 +386,7 @@ fn Film.check_view(self) {
     if not member.is_yawning() { continue }
 
     // A mouth extends 60 from the middle of its hippo.
-    farthest = (@looks[index].pose.center - view.center).abs() + 60
+    farthest = (@crowd.centers[index] - view.center).abs() + 60
     expect farthest.x < 2400 / view.zoom and farthest.y < 1440 / view.zoom
   }
 }
@@ -427,7 +425,7 @@ test "in the film, the tusks that she has cleaned are white, and the rest are ye
   (tick, cleaned) = each((63, 0), (73, 3))
   film = film_at(tick)
   patient = film.night.hippos[film.night.her.patient]
-  pose = film.looks[film.night.her.patient].pose
+  pose = film.crowd.pose(film.night.her.patient)
   picture = film.close_up(pose.center, 240, 240)
   expect patient.teeth.count(shine => shine > 0) == cleaned
   for tooth, shine in patient.teeth {
@@ -445,7 +443,7 @@ test "clean teeth twinkle in a shut mouth, and dull ones don't" {
   film = film_at(190)
   expect film.night.hippos.any(member => member.shine() > 1000)
   for index, member in film.night.hippos {
-    center = film.looks[index].pose.center
+    center = film.crowd.centers[index]
     if member.shine() == 0 and index % 20 != 0 { continue }  // A sample of the dull ones will do.
     twinkle = film.close_up(center, 160, 80)
       .places_of(is_white)
@@ -509,7 +507,7 @@ test "the ring of the README's route is gold on its west side, over dark water" 
 fn Film.is_busy_near(self, place: Vec2, margin: F32) -> Bool {
   for index, member in @night.hippos {
     is_showy = member.is_yawning() or member.shine() > 0
-    if is_showy and (@looks[index].pose.center - place).length() < 90 + margin { return true }
+    if is_showy and (@crowd.centers[index] - place).length() < 90 + margin { return true }
   }
 
   (@boat.pose.center - place).length() < 100 + margin
@@ -536,7 +534,7 @@ fn Film.check_yawns_on_ring(self, center: Vec2, reach: F32) -> Int {
   var crossed = 0
   for index, member in @night.hippos {
     if member.mood is not :yawning(0..=1) { continue }
-    palate = @looks[index].pose.to_lake(shading.vec2(30, 0))
+    palate = @crowd.pose(index).to_lake(shading.vec2(30, 0))
     is_on_ring = reach * 0.92 < (palate - center).length() < reach * 1.08
     if not is_on_ring or (palate - @boat.pose.center).length() < 200 { continue }
 
@@ -559,7 +557,7 @@ test "on any lake and route, and with any camera, a ring is gold and hides no ya
     film.advance()
     for index, member in film.night.hippos {
       if member.seen_within() <= 175 { continue }
-      (center, reach) = (film.looks[index].pose.center, F32(member.seen_within()))
+      (center, reach) = (film.crowd.centers[index], F32(member.seen_within()))
       if film.check_ring(center, reach) { rings += 1 }
       yawns += film.check_yawns_on_ring(center, reach)
     }
@@ -576,7 +574,7 @@ test "her lantern is the brightest thing on a still lake" {
   picture = film.picture()
   lantern = picture.color_at(film.boat.pose.to_lake(shading.vec2(-58, 0)))
   expect lantern.r > 0.95
-  for look in film.looks { expect picture.color_at(look.pose.center).r < lantern.r }
+  for center in film.crowd.centers { expect picture.color_at(center).r < lantern.r }
 }
 
 fn Picture.is_stone_at(self, place: Vec2) -> Bool {
