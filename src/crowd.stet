@@ -12,13 +12,19 @@ const clearance: F32 = 68   // from the middle of a hippo to her keel or her arm
 const elbow_room: F32 = 80  // from the middle of a hippo to that of another
 
 const slack: F32 = 0.5  // A hippo puts up with this much crowding, so that the shoving dies down.
-const most_turns = 100_000
 
 // A hippo that's in the way this often in one frame is wedged. With no route, the
-// worst crush in a million frames took fewer turns than this in all.
+// worst crush in a million frames took fewer steps than this in all.
 const patience = 200
 
-const leash: F32 = 195  // how far from where it belongs the boat may sweep a hippo
+// This only makes sure that the shoving ends. If it runs out, the frame is painted as the hippos
+// then lie, with some still too close, and they're shoved again the next time that they make room.
+const most_steps = 100_000
+
+// How far from its home the boat may sweep a hippo. The leash always holds her patient. It holds
+// the others only on a night with a route, even once that's done.
+const leash: F32 = 195
+
 const her_reach = F32(hygienist.arm_length) + 10
 
 // Two hippos that are both this near to where they belong can't be crowding each other.
@@ -66,7 +72,7 @@ pub fn Crowd.new(night: Night, boat: Boat) -> Crowd {
     List.filled_by(homes.size, index => direction((shading.random(index) * 360).to_radians()))
   has_route = not night.stops.is_empty()
   var crowd = Crowd { centers: homes, homes, facings, patient: night.her.patient, has_route }
-  crowd.make_room(night, [boat], is_turning: false)
+  crowd.make_room(night, [boat], sidestep)
   crowd
 }
 
@@ -96,9 +102,9 @@ pub fn Crowd.follow(edit self, night: Night, boat: Boat, tick: Size) {
   match motion(tick - @worked_at, tick - @turned_at) {
     :jostling => {
       for index, home in @homes { @centers[index] = drift(@centers[index], home) }
-      @make_room(night, [boat], is_turning: false)
+      @make_room(night, [boat], sidestep)
     }
-    :dodging => @make_room(night, boat.turn_toward(@homes[@patient]), is_turning: true)
+    :dodging => @make_room(night, boat.turn_toward(@homes[@patient]), dodge)
     :lying_still => {}
     :settling => @settle(boat.long_keel(), @keel_and_arm(night, boat))
   }
@@ -107,29 +113,125 @@ pub fn Crowd.follow(edit self, night: Night, boat: Boat, tick: Size) {
 // Her patient makes room first, since where it lies decides where her arm is. A route can
 // name one that's right under the bow, and that mustn't yawn around her brush while it's idle.
 // `boats` has the boat as it lies now, and then any later steps of its turn.
-fn Crowd.make_room(edit self, night: Night, boats: [Boat], is_turning: Bool) {
+fn Crowd.make_room(edit self, night: Night, boats: [Boat], escape: fn(Vec2, [Line]) -> Vec2) {
   require night.hippos.size == @centers.size and boats.size > 0
   claim @centers.size == old @centers.size
 
   seat = if night.her.task is :rowing { none } else { some(boats[0].pose.center) }
   keels = boats.map(boat => boat.long_keel())
   @centers[@patient] = room_for_patient(@centers[@patient], @homes[@patient], keels, seat)
-
-  lines = boats.flat_map(boat => @keel_and_arm(night, boat))
-  shove_clear(
-    edit @centers,
-    @homes,
-    @patient,
-    lines,
-    is_leashed: @has_route,
-    is_turning: is_turning,
-  )
+  @shove_clear(boats.flat_map(boat => @keel_and_arm(night, boat)), escape)
 }
 
 fn Crowd.keel_and_arm(self, night: Night, boat: Boat) -> List<Line> {
   require night.hippos.size == @centers.size
 
   [boat.keel(), boat.arm(@brush_place(night, boat))]
+}
+
+// Shoves hippos clear of the lines, the edges of the picture and each other, apart from her
+// patient, which stays put. `escape` says where one that's in the way goes.
+fn Crowd.shove_clear(edit self, lines: [Line], escape: fn(Vec2, [Line]) -> Vec2) {
+  claim @centers.size == old @centers.size
+
+  var unsettled = Deque<Size>(), pushes = List.filled(@centers.size, 0)
+  for index, center in @centers {
+    is_astray = (center - @homes[index]).length() > near_home
+    if is_astray or not is_clear(center, lines) { unsettled.push_back(index) }
+  }
+
+  for _ in 0..most_steps {
+    invariant every waiting in unsettled { waiting < @centers.size }
+    invariant every count in pushes { 0 <= count < patience }
+
+    index = unsettled.pop_front() else return
+    before = @centers[index]
+    is_in_the_way = index != @patient and not is_clear(before, lines)
+    if is_in_the_way {
+      @centers[index] = escape(before, lines)
+      pushes[index] += 1
+    }
+
+    if pushes[index] == patience {
+      @dive(index, lines)
+      pushes[index] = 0
+    }
+
+    if @is_swept_away(index) { @dive(index, lines) }
+    @shove_neighbors(index, edit unsettled)
+    if is_in_the_way or @centers[index] != before { unsettled.push_back(index) }
+  }
+}
+
+// Her patient has been held to the leash already, by `room_for_patient`.
+fn Crowd.is_swept_away(self, index: Size) -> Bool {
+  require index < @centers.size
+
+  @has_route and index != @patient and (@centers[index] - @homes[index]).length() > leash
+}
+
+// A hippo that's wedged or swept away dives, and comes up in the gap that's nearest its home. It
+// may still have to shove its new neighbors, but not her patient, which wouldn't give way.
+fn Crowd.dive(edit self, index: Size, lines: [Line]) {
+  require index < @centers.size
+
+  @centers[index] = nearest_room(@homes[index], gap => {
+    is_clear(gap, lines)
+      and way_out(gap, @centers[@patient]) is none
+      and @centers.all(other => (other - gap).length() >= elbow_room / 2)
+  })
+}
+
+// Parts a hippo from each neighbor that's too close, and adds those to `unsettled`. The two go half
+// of the way each, unless one is her patient.
+fn Crowd.shove_neighbors(edit self, index: Size, edit unsettled: Deque<Size>) {
+  require index < @centers.size
+  proved require every waiting in unsettled { waiting < @centers.size }
+  claim every waiting in unsettled { waiting < @centers.size }
+
+  for other in 0..@centers.size {
+    if other == index { continue }
+    shove = way_out(@centers[other], @centers[index]) else continue
+    share: F32 = if other == @patient { 0 } else if index == @patient { 1 } else { 0.5 }
+    @centers[other] = @centers[other] + shove * share
+    @centers[index] = @centers[index] - shove * (1 - share)
+    unsettled.push_back(other)
+  }
+}
+
+// Lets each hippo drift, but only into open water. Nothing is shoved, so none can be sent back.
+fn Crowd.settle(edit self, long_keel: Line, lines: [Line]) {
+  for index, home in @homes {
+    next = drift(@centers[index], home)
+    if next == @centers[index] { continue }
+    is_off_the_boat = if index == @patient {
+      is_clear(next, [long_keel])
+    } else {
+      is_clear(next, lines)
+    }
+
+    is_off_the_herd = every other in 0..@centers.size {
+      other == index or way_out(next, @centers[other]) is none
+    }
+
+    if is_off_the_boat and is_off_the_herd { @centers[index] = next }
+  }
+}
+
+// Where a hippo would be a tick later, if nothing were in its way.
+fn drift(place: Vec2, home: Vec2) -> Vec2 { place.mix(home, 0.2) }
+
+// How a hippo escapes the boat on an ordinary tick.
+fn sidestep(center: Vec2, lines: [Line]) -> Vec2 {
+  var moved = center
+  for line in lines { moved = push_aside(moved, line) }
+  keep_in_picture(moved)
+}
+
+// How it escapes a turn on the spot. Pushed sideways from each of the turn's lines to the next, it
+// would be swept right round.
+fn dodge(center: Vec2, lines: [Line]) -> Vec2 {
+  nearest_room(center, candidate => is_clear(candidate, lines))
 }
 
 // Moves a hippo sideways until it's clear. Pushed ahead of the bow, it would be carried along.
@@ -182,94 +284,4 @@ fn room_for_patient(place: Vec2, home: Vec2, keels: [Line], seat: Vec2?) -> Vec2
     is_out_of_reach = seat is some(her) and (spot - her).length() > her_reach
     is_clear(spot, keels) and (spot - home).length() <= leash and not is_out_of_reach
   })
-}
-
-// A hippo that's wedged or swept away dives, and comes up in the gap that's nearest its home. It
-// may still have to shove its new neighbors, but not her patient, which wouldn't give way.
-fn gap_near(home: Vec2, places: [Vec2], patient: Size, lines: [Line]) -> Vec2 {
-  require patient < places.size
-
-  nearest_room(home, spot => {
-    is_clear(spot, lines)
-      and way_out(spot, places[patient]) is none
-      and places.all(other => (other - spot).length() >= elbow_room / 2)
-  })
-}
-
-// Shoves hippos clear of the lines, the edges of the picture and each other, apart from her
-// patient, which stays put. If `is_turning`, the lines are all those of a turn on the spot.
-fn shove_clear(
-  edit places: [Vec2],
-  homes: [Vec2],
-  patient: Size,
-  lines: [Line],
-  is_leashed: Bool = true,
-  is_turning: Bool = false,
-) {
-  require homes.size == places.size and patient < places.size
-
-  var unsettled = Deque<Size>()
-  for index, place in places {
-    is_astray = (place - homes[index]).length() > near_home
-    if is_astray or not is_clear(place, lines) { unsettled.push_back(index) }
-  }
-
-  var pushes = List.filled(places.size, 0)
-  for _ in 0..most_turns {
-    invariant every waiting in unsettled { waiting < places.size }
-
-    index = unsettled.pop_front() else return
-    before = places[index]
-    is_in_the_way = index != patient and not is_clear(before, lines)
-    if is_in_the_way {
-      // Pushed sideways from each line of a turn to the next, a hippo would be swept right round.
-      if is_turning {
-        places[index] = nearest_room(before, spot => is_clear(spot, lines))
-      }
-
-      for line in lines { places[index] = push_aside(places[index], line) }
-      places[index] = keep_in_picture(places[index])
-      pushes[index] = (pushes[index] + 1) % patience
-      if pushes[index] == 0 {
-        places[index] = gap_near(homes[index], places, patient, lines)
-      }
-    }
-
-    if is_leashed and index != patient and (places[index] - homes[index]).length() > leash {
-      places[index] = gap_near(homes[index], places, patient, lines)
-    }
-
-    for other in 0..places.size {
-      if other == index { continue }
-      shove = way_out(places[other], places[index]) else continue
-      share: F32 = if other == patient { 0 } else if index == patient { 1 } else { 0.5 }
-      places[other] = places[other] + shove * share
-      places[index] = places[index] - shove * (1 - share)
-      unsettled.push_back(other)
-    }
-
-    if is_in_the_way or places[index] != before { unsettled.push_back(index) }
-  }
-}
-
-// Where a hippo would be a tick later, if nothing were in its way.
-fn drift(place: Vec2, home: Vec2) -> Vec2 { place.mix(home, 0.2) }
-
-// Lets each hippo drift, but only into open water. Nothing is shoved, so none can be sent back.
-fn Crowd.settle(edit self, long_keel: Line, lines: [Line]) {
-  for index, home in @homes {
-    next = drift(@centers[index], home)
-    if next == @centers[index] { continue }
-    is_off_the_boat = if index == @patient {
-      is_clear(next, [long_keel])
-    } else {
-      is_clear(next, lines)
-    }
-
-    is_off_the_herd = every other in 0..@centers.size {
-      other == index or way_out(next, @centers[other]) is none
-    }
-
-    if is_off_the_boat and is_off_the_herd { @centers[index] = next }
-  }
 }

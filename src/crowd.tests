@@ -15,35 +15,47 @@ test "hippos that lie exactly on top of each other part, and her patient stays p
   seat = vec2(2400, 1440)
   afloat = Line { from: seat + keel.from, to: seat }
   homes = [vec2(100, 0), vec2(100, 100), vec2(100, -100), vec2(200, 0)].map(home => seat + home)
-  var places = List.filled(4, homes[0])
-  shove_clear(edit places, homes, 0, [afloat])
-  expect places[0] == homes[0]
-  for place in places {
-    expect push_aside(place, afloat) == place
-    expect places.count(other => (other - place).length() < 79) == 1
+  var crowd = crowd_at(List.filled(4, homes[0]), homes)
+  crowd.shove_clear([afloat], sidestep)
+  expect crowd.centers[0] == homes[0]
+  for center in crowd.centers {
+    expect push_aside(center, afloat) == center
+    expect crowd.centers.count(other => (other - center).length() < 79) == 1
   }
 }
 
 test "a hippo between the boat and the edge of the picture goes round to where there's room" {
   inshore = Line { from: vec2(2328, 110), to: vec2(2400, 110) }
   squeezed = vec2(2364, 100)
-  var places = [vec2(2400, 1440), squeezed]
-  shove_clear(edit places, [places[0], squeezed], 0, [inshore])
-  place = each(places[1], room_for_patient(squeezed, squeezed, [inshore], none))
-  expect place.y >= 66 and push_aside(place, inshore) == place
-  expect (place - squeezed).length() < 120
+  homes = [vec2(2400, 1440), squeezed]
+  var crowd = crowd_at(homes, homes)
+  crowd.shove_clear([inshore], sidestep)
+  center = each(crowd.centers[1], room_for_patient(squeezed, squeezed, [inshore], none))
+  expect center.y >= 66 and push_aside(center, inshore) == center
+  expect (center - squeezed).length() < 120
 }
 
 test "a hippo that has been swept far from home comes back, and her patient comes within reach" {
   seat = vec2(2400, 1440)
   afloat = Line { from: seat + keel.from, to: seat }
   homes = [seat + vec2(90, 0), seat + vec2(0, -90)]
-  var places = [
-    room_for_patient(seat + vec2(0, 150), homes[0], [afloat], seat),
-    seat + vec2(-90, 110),
-  ]
-  shove_clear(edit places, homes, 0, [afloat])
-  expect (places[0] - seat).length() <= 110 and places[1] == homes[1]
+  patient = room_for_patient(seat + vec2(0, 150), homes[0], [afloat], seat)
+  var crowd = crowd_at([patient, seat + vec2(-90, 110)], homes)
+  crowd.shove_clear([afloat], sidestep)
+  expect (crowd.centers[0] - seat).length() <= 110 and crowd.centers[1] == homes[1]
+}
+
+test "with no route, the leash holds only her patient" {
+  night = Night.new(1)
+  boat = Boat { pose: Pose { center: canvas.place(night.her.at), facing: vec2(1, 0) } }
+  var crowd = Crowd.new(night, boat)
+  patient = crowd.patient
+  other = if patient == 0 { 1 } else { 0 }
+  crowd.centers[patient] = crowd.homes[patient] + vec2(250, 0)
+  crowd.centers[other] = vec2(4700, 100)
+  crowd.make_room(night, [boat], sidestep)
+  expect (crowd.centers[patient] - crowd.homes[patient]).length() <= 195
+  expect crowd.centers[other] == vec2(4700, 100)
 }
 
 test "a settling hippo drifts home through open water, and stops short of the boat or a neighbor" {
