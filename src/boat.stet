@@ -51,8 +51,8 @@ pub fn Boat.long_keel(self) -> Line { Line { ..@keel(), to: @pose.to_lake(vec2(i
 
 pub fn Boat.arm(self, brush: Vec2) -> Line { Line { from: @pose.to_lake(shoulder), to: brush } }
 
-// Where the head of her brush is. `tooth` is the place of the tooth that she's working on.
-pub fn Boat.brush_place(self, task: Task, tooth: Vec2) -> Vec2 {
+// Where the head of her brush is. `tooth` is the root of the tooth that she's working on.
+pub fn Boat.brush_point(self, task: Task, tooth: Vec2) -> Vec2 {
   :brushing(left) = task else return @pose.to_lake(idle_brush)
   tooth + @pose.facing * (F32(left % 2) * 8 - 4)
 }

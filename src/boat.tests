@@ -2,7 +2,7 @@ import ./hygienist { Drowse, Drowsiness }
 import ./lake
 import ./viewer { Picture }
 
-const seat = canvas.place(lake.middle)
+const seat = canvas.point_of(lake.middle)
 const boat = Boat { pose: Pose { center: seat, facing: vec2(1, 0) } }
 
 // Her and her boat, on black.
@@ -10,7 +10,7 @@ fn portrait(task: Task, drowse: Drowse) -> Picture {
   her = Hygienist { at: lake.middle, patient: 0, task, drowse }
   view = canvas.View { center: seat, zoom: 24 }
   file = canvas.picture(200, view, (edit band) => {
-    boat.paint(edit band, her, boat.brush_place(task, seat), 0)
+    boat.paint(edit band, her, boat.brush_point(task, seat), 0)
     boat.paint_lantern_light(edit band, her, 0)
   })
 
@@ -19,9 +19,9 @@ fn portrait(task: Task, drowse: Drowse) -> Picture {
 
 // How far her face reaches toward the bow. It's much redder than her hair, her smock or the planks.
 fn Picture.tip_of_her_nose(self) -> F32 {
-  face = @places_of(color => color.r > 0.8)
-    .filter(place => (place - seat).length() < 26 and (place.y - seat.y).abs() < 1)
-  face.map(place => place.x - seat.x).max() else panic("she isn't in the picture")
+  face = @points_of(color => color.r > 0.8)
+    .filter(point => (point - seat).length() < 26 and (point.y - seat.y).abs() < 1)
+  face.map(point => point.x - seat.x).max() else panic("she isn't in the picture")
 }
 
 test "she nods and her lantern dims, more and more as she drowses" {

@@ -22,14 +22,14 @@ pub type Camera { style: Style, focus: Vec2, closeness: F32 }
 pub fn Camera.new(style: Style, night: Night) -> Camera {
   Camera {
     style,
-    focus: canvas.place(night.her.at),
+    focus: canvas.point_of(night.her.at),
     closeness: if style is :close { 1 } else { 0 },
   }
 }
 
-// `yawners` has the place where each yawning hippo is drawn.
+// `yawners` has the point where each yawning hippo is drawn.
 pub fn Camera.follow(edit self, night: Night, yawners: [Vec2]) {
-  @focus = @focus.mix(canvas.place(night.her.at), 0.25)
+  @focus = @focus.mix(canvas.point_of(night.her.at), 0.25)
   if @style is not :story { return }
 
   is_leaning_in = herd.is_still(night.hippos) and night.her.task is not :rowing
@@ -38,15 +38,15 @@ pub fn Camera.follow(edit self, night: Night, yawners: [Vec2]) {
   // No yawn may be out of sight, or the next would seem to come from nowhere. The camera also turns
   // toward it, since near the shore it would otherwise have to leap back a long way.
   while @closeness > 0 {
-    missed = yawners.first_where(place => not @shows_mouth_at(place)) else return
+    missed = yawners.first_where(mouth => not @shows_mouth_at(mouth)) else return
     @closeness = saturate(@closeness - draw_back)
     @focus = @focus.mix(missed, 0.1)
   }
 }
 
-fn Camera.shows_mouth_at(self, place: Vec2) -> Bool {
+fn Camera.shows_mouth_at(self, mouth: Vec2) -> Bool {
   view = @view()
-  offset = ((place - view.center).abs() + vec2(1, 1) * hippo_art.mouth_radius) * view.zoom
+  offset = ((mouth - view.center).abs() + vec2(1, 1) * hippo_art.mouth_radius) * view.zoom
   offset.x < half_lake.x and offset.y < half_lake.y
 }
 

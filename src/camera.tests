@@ -1,5 +1,5 @@
 fn yawners(night: Night) -> List<Vec2> {
-  night.hippos.filter(member => member.is_yawning()).map(member => canvas.place(member.at))
+  night.hippos.filter(member => member.is_yawning()).map(member => canvas.point_of(member.at))
 }
 
 test "the story leans in for her yawn, and shows every other yawn too" {
@@ -24,6 +24,6 @@ test "the wide camera never moves, and the close one never loses her" {
     close.follow(night, yawners(night))
     expect wide.view() == canvas.whole_lake
     expect close.view().zoom == 4
-    expect (close.view().center - canvas.place(night.her.at)).length() < 300
+    expect (close.view().center - canvas.point_of(night.her.at)).length() < 300
   }
 }

@@ -8,11 +8,12 @@ pub type Width = Int where 16 <= it <= 16_384  // The widest picture takes about
 // The part of the lake that a picture shows. At a zoom of 1, that's all of it.
 pub data View { center: Vec2, zoom: F32 }
 
-pub const whole_lake = View { center: place(lake.middle), zoom: 1 }
+pub const whole_lake = View { center: point_of(lake.middle), zoom: 1 }
 
 const band_rows = 16
 
-pub fn place(spot: lake.Spot) -> Vec2 { vec2(F32(spot.x), F32(spot.y)) }
+// A point is a position in the lake's units that needn't be whole, as a spot must.
+pub fn point_of(spot: lake.Spot) -> Vec2 { vec2(F32(spot.x), F32(spot.y)) }
 
 // A band of a picture's rows. Bands are painted side by side, each with the whole scene.
 pub type Canvas {

@@ -67,7 +67,7 @@ pub type Crowd {
 pub fn Crowd.new(night: Night, boat: Boat) -> Crowd {
   claim result.centers.size == night.hippos.size
 
-  homes = night.hippos.map(member => canvas.place(member.at))
+  homes = night.hippos.map(member => canvas.point_of(member.at))
   facings =
     List.filled_by(homes.size, index => direction((shading.random(index) * 360).to_radians()))
   has_route = not night.stops.is_empty()
@@ -83,11 +83,11 @@ pub fn Crowd.pose(self, index: Size) -> Pose {
 }
 
 // Where the head of her brush is, which depends on where her patient is drawn.
-pub fn Crowd.brush_place(self, night: Night, boat: Boat) -> Vec2 {
+pub fn Crowd.brush_point(self, night: Night, boat: Boat) -> Vec2 {
   require night.hippos.size == @centers.size
 
-  tooth = hippo_art.tooth_place(night.hippos[@patient], @pose(@patient), night.her.tooth)
-  boat.brush_place(night.her.task, tooth)
+  tooth = hippo_art.tooth_point(night.hippos[@patient], @pose(@patient), night.her.tooth)
+  boat.brush_point(night.her.task, tooth)
 }
 
 // Moves the hippos on to this tick, which the night and the boat have already reached.
@@ -126,7 +126,7 @@ fn Crowd.make_room(edit self, night: Night, boats: [Boat], escape: fn(Vec2, [Lin
 fn Crowd.keel_and_arm(self, night: Night, boat: Boat) -> List<Line> {
   require night.hippos.size == @centers.size
 
-  [boat.keel(), boat.arm(@brush_place(night, boat))]
+  [boat.keel(), boat.arm(@brush_point(night, boat))]
 }
 
 // Shoves hippos clear of the lines, the edges of the picture and each other, apart from her
@@ -219,7 +219,7 @@ fn Crowd.settle(edit self, long_keel: Line, lines: [Line]) {
 }
 
 // Where a hippo would be a tick later, if nothing were in its way.
-fn drift(place: Vec2, home: Vec2) -> Vec2 { place.mix(home, 0.2) }
+fn drift(center: Vec2, home: Vec2) -> Vec2 { center.mix(home, 0.2) }
 
 // How a hippo escapes the boat on an ordinary tick.
 fn sidestep(center: Vec2, lines: [Line]) -> Vec2 {
@@ -235,40 +235,40 @@ fn dodge(center: Vec2, lines: [Line]) -> Vec2 {
 }
 
 // Moves a hippo sideways until it's clear. Pushed ahead of the bow, it would be carried along.
-fn push_aside(place: Vec2, line: Line) -> Vec2 {
+fn push_aside(center: Vec2, line: Line) -> Vec2 {
   ahead = (line.to - line.from).normalize() else vec2(1, 0)
-  along = (place - line.from).dot(ahead)
-  across = (place - line.from).dot(ahead.perpendicular())
+  along = (center - line.from).dot(ahead)
+  across = (center - line.from).dot(ahead.perpendicular())
   beyond = along - along.clamp(0, (line.to - line.from).length())
-  if vec2(beyond, across).length() >= clearance - slack { return place }
+  if vec2(beyond, across).length() >= clearance - slack { return center }
 
   side: F32 = if across < 0 { -1 } else { 1 }
-  place + ahead.perpendicular() * (side * sqrt(clearance * clearance - beyond * beyond) - across)
+  center + ahead.perpendicular() * (side * sqrt(clearance * clearance - beyond * beyond) - across)
 }
 
 // How a hippo would have to move to be clear of its neighbor, if they're too close.
-fn way_out(place: Vec2, neighbor: Vec2) -> Vec2? {
-  away = place - neighbor
+fn way_out(center: Vec2, neighbor: Vec2) -> Vec2? {
+  away = center - neighbor
   if away.length() >= elbow_room - slack { return none }
   (away.normalize() else vec2(0, 1)) * elbow_room - away
 }
 
 // A hippo that's shoved toward the shore stops while the wide picture can still show all its mouth.
-fn keep_in_picture(place: Vec2) -> Vec2 {
+fn keep_in_picture(center: Vec2) -> Vec2 {
   margin = vec2(mouth_radius, mouth_radius)
-  place.max(margin).min(vec2(F32(lake.width), F32(lake.height)) - margin)
+  center.max(margin).min(vec2(F32(lake.width), F32(lake.height)) - margin)
 }
 
-fn is_clear(place: Vec2, lines: [Line]) -> Bool {
-  keep_in_picture(place) == place and lines.all(line => push_aside(place, line) == place)
+fn is_clear(center: Vec2, lines: [Line]) -> Bool {
+  keep_in_picture(center) == center and lines.all(line => push_aside(center, line) == center)
 }
 
 // Searches outward in circles.
-fn nearest_room(place: Vec2, has_room: fn(Vec2) -> Bool) -> Vec2 {
+fn nearest_room(center: Vec2, has_room: fn(Vec2) -> Bool) -> Vec2 {
   for radius in 0..lake.width by 4 {
     for degrees in 0..360 by 10 {
-      spot = place + direction(F32(degrees).to_radians()) * F32(radius)
-      if has_room(spot) { return spot }
+      candidate = center + direction(F32(degrees).to_radians()) * F32(radius)
+      if has_room(candidate) { return candidate }
     }
   }
 
@@ -277,11 +277,11 @@ fn nearest_room(place: Vec2, has_room: fn(Vec2) -> Bool) -> Vec2 {
 
 // Where her patient goes to make room for the boat, as it lies now and through any turn that it's
 // making. `seat` is where she sits, once she has moored.
-fn room_for_patient(place: Vec2, home: Vec2, keels: [Line], seat: Vec2?) -> Vec2 {
+fn room_for_patient(center: Vec2, home: Vec2, keels: [Line], seat: Vec2?) -> Vec2 {
   require keels.size > 0
 
-  nearest_room(push_aside(place, keels[0]), spot => {
-    is_out_of_reach = seat is some(her) and (spot - her).length() > her_reach
-    is_clear(spot, keels) and (spot - home).length() <= leash and not is_out_of_reach
+  nearest_room(push_aside(center, keels[0]), candidate => {
+    is_out_of_reach = seat is some(her) and (candidate - her).length() > her_reach
+    is_clear(candidate, keels) and (candidate - home).length() <= leash and not is_out_of_reach
   })
 }

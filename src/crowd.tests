@@ -6,9 +6,9 @@ fn crowd_at(centers: [Vec2], homes: [Vec2]) -> Crowd {
 }
 
 test "a hippo dead ahead of the bow moves aside, and isn't carried along" {
-  place = push_aside(vec2(each(-30, 0, 40), 0), keel)
-  expect place.x <= 40 and place.y.abs() > 50
-  expect push_aside(place, keel) == place
+  center = push_aside(vec2(each(-30, 0, 40), 0), keel)
+  expect center.x <= 40 and center.y.abs() > 50
+  expect push_aside(center, keel) == center
 }
 
 test "hippos that lie exactly on top of each other part, and her patient stays put" {
@@ -47,7 +47,7 @@ test "a hippo that has been swept far from home comes back, and her patient come
 
 test "with no route, the leash holds only her patient" {
   night = Night.new(1)
-  boat = Boat { pose: Pose { center: canvas.place(night.her.at), facing: vec2(1, 0) } }
+  boat = Boat { pose: Pose { center: canvas.point_of(night.her.at), facing: vec2(1, 0) } }
   var crowd = Crowd.new(night, boat)
   patient = crowd.patient
   other = if patient == 0 { 1 } else { 0 }

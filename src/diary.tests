@@ -15,8 +15,8 @@ fn diary_of(seed: Int, stops: [Stop], frames: Int, drowse: Drowse = 30) -> List<
 
 fn words_for(member: Hippo) -> Text { "{member.at.x / 5} {member.at.y / 5}" }
 
-// A slow model, from the ticket's words. It compares each frame with the last, and does its own
-// counting of yawns, teeth and stops.
+// A slow model, written from "Reading the night" in README.md. It compares each frame with the
+// last, and does its own counting of yawns, teeth and stops, so keep it apart from diary.stet.
 fn watch(seed: Int, stops: [Stop], frames: Int, drowse: Drowse = 30) -> List<Text> {
   var night = Night.new(seed, stops, drowse), seen = List<Text>()
   var yawns = night.hippos.map(_ => 0), has_circled = false, done = 0, her_yawn_ends = -1

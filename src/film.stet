@@ -32,7 +32,7 @@ pub fn Film.new(
   drowse: Drowse = usual_drowse,
 ) -> Film uses nothing {
   night = Night.new(seed, stops, drowse)
-  boat = Boat { pose: Pose { center: canvas.place(night.her.at), facing: vec2(1, 0) } }
+  boat = Boat { pose: Pose { center: canvas.point_of(night.her.at), facing: vec2(1, 0) } }
   Film {
     looks: List.filled(night.hippos.size, Look {}),
     crowd: Crowd.new(night, boat),
@@ -45,7 +45,10 @@ pub fn Film.new(
 pub fn Film.advance(edit self) uses nothing {
   @night.tick()
   @tick += 1
-  @boat.follow(canvas.place(@night.her.at), canvas.place(@night.hippos[@night.her.patient].at))
+  @boat.follow(
+    canvas.point_of(@night.her.at),
+    canvas.point_of(@night.hippos[@night.her.patient].at),
+  )
   @crowd.follow(@night, @boat, @tick)
   for index, member in @night.hippos {
     edit look = @looks[index]
@@ -58,12 +61,12 @@ pub fn Film.advance(edit self) uses nothing {
 }
 
 fn Film.yawners(self) -> List<Vec2> {
-  var places = List<Vec2>()
+  var centers = List<Vec2>()
   for index, member in @night.hippos {
-    if member.is_yawning() { places.push(@crowd.centers[index]) }
+    if member.is_yawning() { centers.push(@crowd.centers[index]) }
   }
 
-  places
+  centers
 }
 
 // Returns the current frame as a PPM file.
@@ -97,18 +100,18 @@ fn Film.paint(self, edit band: Canvas) {
   }
 
   washes.paint_mist(edit band, @tick)
-  @boat.paint(edit band, @night.her, @brush_place(), @tick)
+  @boat.paint(edit band, @night.her, @brush_point(), @tick)
   @boat.paint_lantern_light(edit band, @night.her, @tick)
   for index, member in @night.hippos { paint_shine(edit band, member, @crowd.pose(index)) }
 }
 
-fn Film.brush_place(self) -> Vec2 { @crowd.brush_place(@night, @boat) }
+fn Film.brush_point(self) -> Vec2 { @crowd.brush_point(@night, @boat) }
 
 // Clean teeth twinkle even in a shut mouth, which shows where she has been.
 fn paint_shine(edit band: Canvas, member: Hippo, pose: Pose) {
   for tooth, shine in member.teeth {
     if shine == 0 { continue }
     radius = hippo_art.polish(member, tooth) * mix(26, 48, hippo_art.gape(member.mood))
-    washes.paint_sparkle(edit band, hippo_art.tooth_place(member, pose, tooth), radius)
+    washes.paint_sparkle(edit band, hippo_art.tooth_point(member, pose, tooth), radius)
   }
 }

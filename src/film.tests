@@ -63,10 +63,10 @@ test "in the film, paint blooms around every open mouth, and nowhere else" {
   gleams = mouths.filter(member => member.seen_within() > 175)
   var blooms = 0
   for member in film.night.hippos {
-    // Mouths are pink too, so only the places between them count.
-    around = viewer.circle(canvas.place(member.at), 66)
-      .filter(place => mouths.all(mouth => (canvas.place(mouth.at) - place).length() > 62))
-    stains = around.count(place => is_stained(picture.color_at(place)))
+    // Mouths are pink too, so only the points between them count.
+    around = viewer.circle(canvas.point_of(member.at), 66)
+      .filter(point => mouths.all(mouth => (canvas.point_of(mouth.at) - point).length() > 62))
+    stains = around.count(point => is_stained(picture.color_at(point)))
 
     // The heart of a gleam is so gold that it hides the paint's color.
     is_gilded = gleams.any(gleam => gleam.at.is_within(175, member.at))
@@ -86,9 +86,9 @@ test "in the film, a ring's paint dries from rose to violet behind it" {
   picture = film.picture()
   var wet = shading.black, drying = shading.black
   for member in film.night.hippos {
-    for place in viewer.circle(canvas.place(member.at), 60) {
-      if member.mood is :yawning(3) { wet = wet + picture.color_at(place) }
-      if member.mood is :resting(8) { drying = drying + picture.color_at(place) }
+    for point in viewer.circle(canvas.point_of(member.at), 60) {
+      if member.mood is :yawning(3) { wet = wet + picture.color_at(point) }
+      if member.mood is :resting(8) { drying = drying + picture.color_at(point) }
     }
   }
 
@@ -96,7 +96,7 @@ test "in the film, a ring's paint dries from rose to violet behind it" {
 }
 
 fn Film.check_brush(self) {
-  brush = @brush_place()
+  brush = @brush_point()
   is_brushing = @night.her.task is :brushing(_)
   for index, member in @night.hippos {
     distance = (brush - @crowd.centers[index]).length()
@@ -137,17 +137,17 @@ test "in the picture, her arm reaches the tooth while she works, and is otherwis
   for _ in 0..720 {
     film.advance()
     her = film.night.her
-    seat = canvas.place(her.at)
+    seat = canvas.point_of(her.at)
     patient = film.night.hippos[her.patient]
     pose = film.crowd.pose(her.patient)
     center = if her.task is :rowing { seat } else { seat.mix(pose.center, 0.6) }
 
     // The brush's handle is thin, so it takes small pixels to follow it.
     picture = film.close_up(center, 320, if her.task is :brushing(_) { 240 } else { 80 })
-    arm = picture.places_of(is_her_arm)
-    tip = arm.max_by(place => (place - seat).length()) else panic("she isn't in the picture")
+    arm = picture.points_of(is_her_arm)
+    tip = arm.max_by(point => (point - seat).length()) else panic("she isn't in the picture")
     if her.task is :brushing(_) {
-      expect (tip - hippo_art.tooth_place(patient, pose, her.tooth)).length() < 15
+      expect (tip - hippo_art.tooth_point(patient, pose, her.tooth)).length() < 15
       strokes += 1
     } else {
       expect (tip - seat).length() < 28
@@ -162,10 +162,10 @@ test "a hippo that has made room for the boat doesn't close its mouth on her arm
   film = film_at(266, seed: 80)
   her = film.night.her
   expect her.task is :brushing(_)
-  arm = film.close_up(canvas.place(her.at), 320, 240).places_of(is_her_arm)
+  arm = film.close_up(canvas.point_of(her.at), 320, 240).points_of(is_her_arm)
   for index, member in film.night.hippos {
     if member.mood is not :yawning(14..=15) { continue }
-    expect arm.all(place => (place - film.crowd.centers[index]).length() > 44)
+    expect arm.all(point => (point - film.crowd.centers[index]).length() > 44)
   }
 }
 
@@ -178,8 +178,8 @@ test "a hippo that has made room for the boat doesn't cover another one's yawn" 
   }
 }
 
-fn distance_to_line(place: Vec2, from: Vec2, to: Vec2) -> F32 {
-  canvas.stroke(place, from, to, 0, 0)
+fn distance_to_line(point: Vec2, from: Vec2, to: Vec2) -> F32 {
+  canvas.stroke(point, from, to, 0, 0)
 }
 
 // An open mouth extends 60 from the middle of its hippo, and her sleeve 6 from the line of her arm.
@@ -187,18 +187,18 @@ fn Film.check_room(self) {
   her = @night.her
   shoulder = @boat.pose.to_lake(shading.vec2(-2, 15))
   stern = @boat.pose.to_lake(shading.vec2(-72, 0))
-  brush = @brush_place()
-  for index, place in @crowd.centers {
-    home = canvas.place(@night.hippos[index].at)
-    expect distance_to_line(place, stern, @boat.pose.center) > 60
-    if index != her.patient { expect distance_to_line(place, shoulder, brush) > 66 }
+  brush = @brush_point()
+  for index, point in @crowd.centers {
+    home = canvas.point_of(@night.hippos[index].at)
+    expect distance_to_line(point, stern, @boat.pose.center) > 60
+    if index != her.patient { expect distance_to_line(point, shoulder, brush) > 66 }
 
     // Those that haven't moved lie a length apart, as the lake's tests show.
-    if (place - home).length() < 1 { continue }
-    expect @crowd.centers.count(other => (other - place).length() < 75) == 1
+    if (point - home).length() < 1 { continue }
+    expect @crowd.centers.count(other => (other - point).length() < 75) == 1
 
     // None is carried off, or is still astray when she has long been at rest somewhere else.
-    expect (place - home).length() < 200
+    expect (point - home).length() < 200
     if her.task is :yawning(age) and her.drowse + age >= 30 {
       expect (home - @boat.pose.center).length() < 400
     }
@@ -247,7 +247,7 @@ test "on any route, each mouth is in view and clear of the rest, and she works w
     film.check_room()
     film.check_brush()
     film.check_view()
-    expect (film.brush_place() - film.boat.pose.center).length() < 160
+    expect (film.brush_point() - film.boat.pose.center).length() < 160
     film.advance()
   }
 }
@@ -330,17 +330,17 @@ test "in each corner and on each shore, the story shows her yawn and the close c
 
 // Her own mouth is a deeper red than her skin, her hair or the planks.
 fn Film.her_gape(self, picture: Picture) -> Int {
-  seat = canvas.place(@night.her.at)
+  seat = canvas.point_of(@night.her.at)
   picture
-    .places_of(color => color.r > color.g + 0.3 and color.b > color.g - 0.1)
-    .count(place => (place - seat).length() < 12)
+    .points_of(color => color.r > color.g + 0.3 and color.b > color.g - 0.1)
+    .count(point => (point - seat).length() < 12)
 }
 
 test "her mouth opens and closes as she yawns, and at no other time" {
   var film = Film.new(1, :wide), gapes = List<Int>()
   for _ in 0..80 {
     film.advance()
-    gape = film.her_gape(film.close_up(canvas.place(film.night.her.at), 50, 50))
+    gape = film.her_gape(film.close_up(canvas.point_of(film.night.her.at), 50, 50))
     if film.night.her.task is :yawning(_) { gapes.push(gape) } else { expect gape == 0 }
   }
 
@@ -371,7 +371,7 @@ test "the story shows the yawns that a gleam starts near the edge of its view" {
   picture = film.picture()
   for index, member in film.night.hippos {
     if member.mood is not :yawning(0) { continue }
-    expect picture.shows(hippo_art.tooth_place(member, film.crowd.pose(index), 0))
+    expect picture.shows(hippo_art.tooth_point(member, film.crowd.pose(index), 0))
   }
 }
 
@@ -431,8 +431,8 @@ test "in the film, the tusks that she has cleaned are white, and the rest are ye
   for tooth, shine in patient.teeth {
     // The dullest part of the tusk's root counts, so that a sparkle's ray can't pass for white.
     radius = 4 * hippo_art.gape(patient.mood)
-    root = viewer.circle(hippo_art.tooth_place(patient, pose, tooth), radius)
-    blue = root.map(place => picture.color_at(place).b).min() else panic("a circle has places")
+    root = viewer.circle(hippo_art.tooth_point(patient, pose, tooth), radius)
+    blue = root.map(point => picture.color_at(point).b).min() else panic("a circle has points")
     expect if shine > 0 { blue > 0.85 } else { 0.45 < blue < 0.7 }
   }
 }
@@ -446,15 +446,15 @@ test "clean teeth twinkle in a shut mouth, and dull ones don't" {
     center = film.crowd.centers[index]
     if member.shine() == 0 and index % 20 != 0 { continue }  // A sample of the dull ones will do.
     twinkle = film.close_up(center, 160, 80)
-      .places_of(is_white)
-      .any(place => (place - center).length() < 42)
+      .points_of(is_white)
+      .any(point => (point - center).length() < 42)
     expect twinkle == (member.shine() > 0)
   }
 }
 
 // The middling amount of green around a circle. Gold has plenty, and a few hippos don't sway it.
 fn Picture.green_around(self, center: Vec2, radius: F32) -> F32 {
-  viewer.circle(center, radius).map(place => @color_at(place).g).sorted_by(green => green)[12]
+  viewer.circle(center, radius).map(point => @color_at(point).g).sorted_by(green => green)[12]
 }
 
 // The radius of each circle beyond plain sight that's brighter than what's on both sides of it.
@@ -470,7 +470,7 @@ test "a gold ring is drawn as far out as the gleam reaches, and only around a gl
   (tick, reach) = each((66, 0), (68, 192), (69, 299), (70, 420), (73, 547), (75, 0))
   film = film_at(tick)
   patient = film.night.hippos[film.night.her.patient]
-  center = canvas.place(patient.at)
+  center = canvas.point_of(patient.at)
   picture = film.close_up(center, 2800, 400)
   rings = picture.rings_around(center)
   if reach == 0 {
@@ -480,15 +480,15 @@ test "a gold ring is drawn as far out as the gleam reaches, and only around a gl
 
   expect Int(patient.seen_within()) == reach
   expect rings.size > 0 and rings.all(radius => (radius / F32(reach) - 1).abs() < 0.06)
-  gold = viewer.circle(center, rings[rings.size / 2]).map(place => picture.color_at(place))
+  gold = viewer.circle(center, rings[rings.size / 2]).map(point => picture.color_at(point))
   expect gold.count(color => color.r >= color.g >= color.b) >= 12
 }
 
 // The brightest pixel that a ray from a gleam's middle meets as it crosses the ring.
 fn Picture.rim_color(self, center: Vec2, reach: F32, outward: Vec2) -> Rgb {
   ray = List.filled_by(100, step => center + outward * (reach * (0.9 + F32(step) * 0.0019)))
-  colors = ray.map(place => @color_at(place))
-  colors.max_by(color => color.r + color.g + color.b) else panic("a ray has places")
+  colors = ray.map(point => @color_at(point))
+  colors.max_by(color => color.r + color.g + color.b) else panic("a ray has points")
 }
 
 test "the ring of the README's route is gold on its west side, over dark water" {
@@ -503,18 +503,18 @@ test "the ring of the README's route is gold on its west side, over dark water" 
   }
 }
 
-// Whether a mouth, a twinkle, or her boat and oars may be drawn within `margin` of a place.
-fn Film.is_busy_near(self, place: Vec2, margin: F32) -> Bool {
+// Whether a mouth, a twinkle, or her boat and oars may be drawn within `margin` of a point.
+fn Film.is_busy_near(self, point: Vec2, margin: F32) -> Bool {
   for index, member in @night.hippos {
     is_showy = member.is_yawning() or member.shine() > 0
-    if is_showy and (@crowd.centers[index] - place).length() < 90 + margin { return true }
+    if is_showy and (@crowd.centers[index] - point).length() < 90 + margin { return true }
   }
 
-  (@boat.pose.center - place).length() < 100 + margin
+  (@boat.pose.center - point).length() < 100 + margin
 }
 
-// Looks across a ring at one clear spot, in pixels of the size that the camera has at the default
-// width. Returns false if the ring has no such spot.
+// Looks across a ring at one clear point, in pixels of the size that the camera has at the default
+// width. Returns false if the ring has no such point.
 fn Film.check_ring(self, center: Vec2, reach: F32) -> Bool {
   for step in 0..24 {
     outward = shading.direction(F32(@tick * 77 + step * 15).to_radians())
@@ -577,8 +577,8 @@ test "her lantern is the brightest thing on a still lake" {
   for center in film.crowd.centers { expect picture.color_at(center).r < lantern.r }
 }
 
-fn Picture.is_stone_at(self, place: Vec2) -> Bool {
-  color = @color_at(place)
+fn Picture.is_stone_at(self, point: Vec2) -> Bool {
+  color = @color_at(point)
   color.r > 0.17 and color.b - color.r < 0.15
 }
 
@@ -595,18 +595,18 @@ test "each camera's frame shows her lantern, and every hippo where it lies, at i
   picture = film.picture()
   expect picture.view.zoom == F32(zoom)
 
-  seat = canvas.place(film.night.her.at)
-  lantern = picture.places_of(color => color.g > 0.95 and color.b < 0.9)
-  expect lantern.size > 0 and lantern.all(place => 48 < (place - seat).length() < 68)
+  seat = canvas.point_of(film.night.her.at)
+  lantern = picture.points_of(color => color.g > 0.95 and color.b < 0.9)
+  expect lantern.size > 0 and lantern.all(point => 48 < (point - seat).length() < 68)
 
   var stones = 0
   for member in film.night.hippos {
-    place = canvas.place(member.at)
+    point = canvas.point_of(member.at)
 
     // Those that are near her have made room for the boat, or are drifting back.
-    if not picture.shows(place) or (place - seat).length() < 400 { continue }
-    expect picture.is_stone_at(place)
-    expect not viewer.circle(place, 50)
+    if not picture.shows(point) or (point - seat).length() < 400 { continue }
+    expect picture.is_stone_at(point)
+    expect not viewer.circle(point, 50)
       .all(beside => picture.shows(beside) and picture.is_stone_at(beside))
     stones += 1
   }
@@ -619,8 +619,8 @@ test "a hippo that has dozed off sinks from sight a little, and rises when it wa
   (before, after) = (dozing.picture(), awake.picture())
   var sunk = shading.black, risen = shading.black
   for member in dozing.night.hippos.filter(other => other.yawns_left == 0 and other.mood is :calm) {
-    sunk = sunk + before.color_at(canvas.place(member.at))
-    risen = risen + after.color_at(canvas.place(member.at))
+    sunk = sunk + before.color_at(canvas.point_of(member.at))
+    risen = risen + after.color_at(canvas.point_of(member.at))
   }
 
   expect risen.g * 0.5 < sunk.g < risen.g * 0.8
@@ -630,8 +630,8 @@ test "thin mist drifts over a still lake" {
   // Nothing else moves in the eastern part of the lake before her first yawn.
   (earlier, later) = (film_at(0).picture(), film_at(60).picture())
   changes = List.filled_by(400, index => {
-    place = shading.vec2(F32(3200 + index % 20 * 80), F32(index / 20 * 140))
-    (later.color_at(place).g - earlier.color_at(place).g).abs()
+    point = shading.vec2(F32(3200 + index % 20 * 80), F32(index / 20 * 140))
+    (later.color_at(point).g - earlier.color_at(point).g).abs()
   })
 
   expect changes.count(change => change > 0.02) >= 40 and changes.all(change => change < 0.2)

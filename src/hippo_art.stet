@@ -53,7 +53,7 @@ fn mouth_pose(subject: Hippo, pose: Pose) -> Pose {
   Pose { ..pose, center: pose.to_lake(vec2(28 * (1 - gape(subject.mood)), 0)) }
 }
 
-pub fn tooth_place(subject: Hippo, pose: Pose, tooth: Tooth) -> Vec2 {
+pub fn tooth_point(subject: Hippo, pose: Pose, tooth: Tooth) -> Vec2 {
   mouth_pose(subject, pose).to_lake(tusks[tooth] * max(gape(subject.mood), 0.25))
 }
 

@@ -2,7 +2,7 @@ import ./canvas { View }
 import ./lake
 import ./viewer { Picture, is_pink }
 
-const upright = Pose { center: canvas.place(lake.middle), facing: vec2(1, 0) }
+const upright = Pose { center: canvas.point_of(lake.middle), facing: vec2(1, 0) }
 
 fn portrait(subject: Hippo) -> Picture {
   view = View { center: upright.center, zoom: 20 }
@@ -15,7 +15,7 @@ fn portrait(subject: Hippo) -> Picture {
 }
 
 fn pink_area(mood: hippo.Mood) -> Int {
-  portrait(Hippo { at: lake.middle, mood }).places_of(is_pink).size
+  portrait(Hippo { at: lake.middle, mood }).points_of(is_pink).size
 }
 
 test "a mouth shows for the whole of a yawn, and is wide just while she may work in it" {
@@ -36,8 +36,8 @@ test "a tusk yellows gradually as its own shine fades" {
     var subject = Hippo { at: lake.middle, mood: :yawning(8) }
     subject.teeth[tooth] = shine
     picture = portrait(subject)
-    blues.push(picture.color_at(tooth_place(subject, upright, tooth)).b)
-    expect picture.color_at(tooth_place(subject, upright, (tooth + 1) % 4)).b == blues[0]
+    blues.push(picture.color_at(tooth_point(subject, upright, tooth)).b)
+    expect picture.color_at(tooth_point(subject, upright, (tooth + 1) % 4)).b == blues[0]
   }
 
   expect blues[4] > 0.95

@@ -33,33 +33,33 @@ test "however long the night, the lake is never still for long, and each yawn of
 }
 
 // Everything that's needed to tell a spiral from a ring.
-data Diary {
+data History {
   spots: List<Spot>,
   yawn_starts: List<List<Int>>,
   her_yawns: List<Int> = [],
   treated: List<(Int, Spot)> = [],
 }
 
-fn keep_diary(take night: Night, ticks: Int, after_tick: fn(edit Night)) -> Diary {
+fn record_history(take night: Night, ticks: Int, after_tick: fn(edit Night)) -> History {
   spots = night.hippos.map(member => member.at)
-  var diary = Diary { spots, yawn_starts: spots.map(_ => List<Int>()) }
+  var history = History { spots, yawn_starts: spots.map(_ => List<Int>()) }
   for tick in 0..ticks {
     night.tick()
     after_tick(edit night)
     for index, member in night.hippos {
-      if member.mood == :yawning(0) { diary.yawn_starts[index].push(tick) }
+      if member.mood == :yawning(0) { history.yawn_starts[index].push(tick) }
     }
 
-    if night.her.task == :yawning(0) { diary.her_yawns.push(tick) }
-    if night.her.task is :brushing(_) { diary.treated.push((tick, night.her.at)) }
+    if night.her.task == :yawning(0) { history.her_yawns.push(tick) }
+    if night.her.task is :brushing(_) { history.treated.push((tick, night.her.at)) }
   }
 
-  diary
+  history
 }
 
 // Follows one wave twice around a loop of hippos. A ring or a straight front leads back to the yawn
 // that it started from. Only a wave that circles leads to the next yawn but one.
-fn Diary.circles(self, loop_of_hippos: [Int], start: Int) -> Bool {
+fn History.circles(self, loop_of_hippos: [Int], start: Int) -> Bool {
   var tick = start
   for step in 1..=loop_of_hippos.size * 2 {
     starts = @yawn_starts[loop_of_hippos[step % loop_of_hippos.size]]
@@ -70,7 +70,7 @@ fn Diary.circles(self, loop_of_hippos: [Int], start: Int) -> Bool {
 }
 
 // Returns when and where waves circled.
-fn Diary.spirals(self) -> List<(Int, Spot)> {
+fn History.spirals(self) -> List<(Int, Spot)> {
   var found = List<(Int, Spot)>()
   for x in 400..=4400 by 200 {
     for y in 400..=2400 by 200 {
@@ -90,25 +90,26 @@ fn Diary.spirals(self) -> List<(Int, Spot)> {
 }
 
 test "waves circle near the places where she has lingered" {
-  diary = keep_diary(Night.new(each(1, 2, 3, 4)), 720, (edit _) => {})
-  spirals = diary.spirals()
+  history = record_history(Night.new(each(1, 2, 3, 4)), 720, (edit _) => {})
+  spirals = history.spirals()
   expect spirals.size >= 10
 
   // A spiral may wander later, but the first is born within a few lengths of a gleam's edge.
   (born, center) = spirals.min_by(spiral => spiral.0) else panic("there are spirals")
-  expect diary.treated.any(((tick, spot)) => tick < born and spot.is_within(900, center))
+  expect history.treated.any(((tick, spot)) => tick < born and spot.is_within(900, center))
 }
 
 test "if her work leaves no shine, there are only rings" {
-  diary = keep_diary(Night.new(each(1, 2)), 720, (edit night) => {
+  history = record_history(Night.new(each(1, 2)), 720, (edit night) => {
     for edit member in night.hippos { member.teeth = [0; 4] }
   })
 
-  expect diary.spirals() == []
-  expect diary.her_yawns.size >= 4
-  for round in 1..diary.her_yawns.size {
-    for starts in diary.yawn_starts {
-      expect starts.count(tick => diary.her_yawns[round - 1] < tick < diary.her_yawns[round]) == 1
+  expect history.spirals() == []
+  expect history.her_yawns.size >= 4
+  for round in 1..history.her_yawns.size {
+    for starts in history.yawn_starts {
+      expect starts.count(tick => history.her_yawns[round - 1] < tick < history.her_yawns[round])
+        == 1
     }
   }
 }
@@ -150,7 +151,7 @@ test "a clean stop is done with the fourth tooth, even if they all still shine" 
 test "the README's route makes spirals before it's done" {
   // The route is done on frame 281, but a spiral is only found once it has gone round twice.
   night = night_on("wake 100 288\nclean 480 288\nclean 700 200")
-  spirals = keep_diary(night, 600, (edit _) => {}).spirals()
+  spirals = record_history(night, 600, (edit _) => {}).spirals()
   expect spirals.size >= 10 and spirals.any(((born, _)) => born < 281)
 }
 

@@ -1,4 +1,5 @@
 // Places, as routes and the diary name them: pixels of the wide picture at its default width.
+// Nothing else is called a place. The night has spots, and the painting has points.
 import ./hippo { Hippo }
 import ./lake { Spot }
 import ./rules

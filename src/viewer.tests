@@ -23,30 +23,30 @@ fn Picture.pixel(self, column: Int, row: Int) -> Rgb {
   rgb(F32(@pixels[at]), F32(@pixels[at + 1]), F32(@pixels[at + 2])) / 255
 }
 
-pub fn Picture.shows(self, place: Vec2) -> Bool {
-  offset = (place - @view.center).abs() / @pixel_size()
+pub fn Picture.shows(self, point: Vec2) -> Bool {
+  offset = (point - @view.center).abs() / @pixel_size()
   offset.x < @middle().x and offset.y < @middle().y
 }
 
-pub fn Picture.color_at(self, place: Vec2) -> Rgb {
-  at = (place - @view.center) / @pixel_size() + @middle()
+pub fn Picture.color_at(self, point: Vec2) -> Rgb {
+  at = (point - @view.center) / @pixel_size() + @middle()
   @pixel(at.x.floor().to_int_clamped(), at.y.floor().to_int_clamped())
 }
 
-// The places on the lake of all the pixels that have some kind of color.
-pub fn Picture.places_of(self, is_wanted: fn(Rgb) -> Bool) -> List<Vec2> {
-  var places = List<Vec2>()
+// The points on the lake of all the pixels that have some kind of color.
+pub fn Picture.points_of(self, is_wanted: fn(Rgb) -> Bool) -> List<Vec2> {
+  var points = List<Vec2>()
   for row in 0..@height {
     for column in 0..@width {
       if not is_wanted(@pixel(column, row)) { continue }
-      places.push(@view.center + (vec2(F32(column), F32(row)) + 0.5 - @middle()) * @pixel_size())
+      points.push(@view.center + (vec2(F32(column), F32(row)) + 0.5 - @middle()) * @pixel_size())
     }
   }
 
-  places
+  points
 }
 
-// Twenty-four places, evenly spaced around a circle.
+// Twenty-four points, evenly spaced around a circle.
 pub fn circle(center: Vec2, radius: F32) -> List<Vec2> {
   List.filled_by(24, step => center + direction(F32(step * 15).to_radians()) * radius)
 }
