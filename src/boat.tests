@@ -1,6 +1,6 @@
 import ./hygienist { Drowse, Drowsiness }
 import ./lake
-import ./viewer { Picture }
+import ./viewer { Picture, is_her_skin }
 
 const seat = canvas.point_of(lake.middle)
 const boat = Boat { pose: Pose { center: seat, facing: vec2(1, 0) } }
@@ -17,9 +17,9 @@ fn portrait(task: Task, drowse: Drowse) -> Picture {
   viewer.open(file, view)
 }
 
-// How far her face reaches toward the bow. It's much redder than her hair, her smock or the planks.
+// How far her face reaches toward the bow.
 fn Picture.tip_of_her_nose(self) -> F32 {
-  face = @points_of(color => color.r > 0.8)
+  face = @points_of(is_her_skin)
     .filter(point => (point - seat).length() < 26 and (point.y - seat.y).abs() < 1)
   face.map(point => point.x - seat.x).max() else panic("she isn't in the picture")
 }

@@ -1,7 +1,9 @@
 import shading { Rgb, Vec2 }
 import ./canvas { View }
 import ./lake
-import ./viewer { Picture, is_gold, is_pink }
+import ./viewer {
+  Picture, is_gold, is_her_arm, is_her_mouth, is_lantern, is_pink, is_stained, is_stone, is_white,
+}
 
 const test_width = 480
 
@@ -51,9 +53,6 @@ test "a yawn's paint spreads, cools from rose to blue, and leaves no stain" {
   stained = frames.map(frame => frame.last_items(test_width * 288 * 3).count(level => level > 0))
   expect 0 < stained[0] < stained[1] and stained[2] == 0
 }
-
-// Water, mist, hide and lamplight all have more green than one of red and blue. The paint hasn't.
-fn is_stained(color: Rgb) -> Bool { min(color.r, color.b) > color.g + 0.02 }
 
 test "in the film, paint blooms around every open mouth, and nowhere else" {
   film = film_at(each(50, 66, 120, 400))
@@ -127,9 +126,6 @@ test "her idle brush stays out of the mouth of a patient that's right beside the
     film.check_brush()
   }
 }
-
-// Her green sleeve and the brush's blue handle are the only cool, bright things on the lake.
-fn is_her_arm(color: Rgb) -> Bool { color.b > 0.7 and color.g > color.r + 0.08 }
 
 test "in the picture, her arm reaches the tooth while she works, and is otherwise in the boat" {
   set_time_limit(120s)
@@ -328,12 +324,10 @@ test "in each corner and on each shore, the story shows her yawn and the close c
   expect picture.shows(film.boat.keel().from)
 }
 
-// Her own mouth is a deeper red than her skin, her hair or the planks.
+// How many pixels of her own open mouth show.
 fn Film.her_gape(self, picture: Picture) -> Int {
   seat = canvas.point_of(@night.her.at)
-  picture
-    .points_of(color => color.r > color.g + 0.3 and color.b > color.g - 0.1)
-    .count(point => (point - seat).length() < 12)
+  picture.points_of(is_her_mouth).count(point => (point - seat).length() < 12)
 }
 
 test "her mouth opens and closes as she yawns, and at no other time" {
@@ -437,8 +431,6 @@ test "in the film, the tusks that she has cleaned are white, and the rest are ye
   }
 }
 
-fn is_white(color: Rgb) -> Bool { min(min(color.r, color.g), color.b) > 0.7 }
-
 test "clean teeth twinkle in a shut mouth, and dull ones don't" {
   film = film_at(190)
   expect film.night.hippos.any(member => member.shine() > 1000)
@@ -481,7 +473,7 @@ test "a gold ring is drawn as far out as the gleam reaches, and only around a gl
   expect Int(patient.seen_within()) == reach
   expect rings.size > 0 and rings.all(radius => (radius / F32(reach) - 1).abs() < 0.06)
   gold = viewer.circle(center, rings[rings.size / 2]).map(point => picture.color_at(point))
-  expect gold.count(color => color.r >= color.g >= color.b) >= 12
+  expect gold.count(is_gold) >= 12
 }
 
 // The brightest pixel that a ray from a gleam's middle meets as it crosses the ring.
@@ -577,11 +569,6 @@ test "her lantern is the brightest thing on a still lake" {
   for center in film.crowd.centers { expect picture.color_at(center).r < lantern.r }
 }
 
-fn Picture.is_stone_at(self, point: Vec2) -> Bool {
-  color = @color_at(point)
-  color.r > 0.17 and color.b - color.r < 0.15
-}
-
 test "each camera's frame shows her lantern, and every hippo where it lies, at its own scale" {
   (style, tick, zoom) = each(
     (camera.Style.wide, 57, 1),
@@ -596,7 +583,7 @@ test "each camera's frame shows her lantern, and every hippo where it lies, at i
   expect picture.view.zoom == F32(zoom)
 
   seat = canvas.point_of(film.night.her.at)
-  lantern = picture.points_of(color => color.g > 0.95 and color.b < 0.9)
+  lantern = picture.points_of(is_lantern)
   expect lantern.size > 0 and lantern.all(point => 48 < (point - seat).length() < 68)
 
   var stones = 0
@@ -605,9 +592,9 @@ test "each camera's frame shows her lantern, and every hippo where it lies, at i
 
     // Those that are near her have made room for the boat, or are drifting back.
     if not picture.shows(point) or (point - seat).length() < 400 { continue }
-    expect picture.is_stone_at(point)
+    expect is_stone(picture.color_at(point))
     expect not viewer.circle(point, 50)
-      .all(beside => picture.shows(beside) and picture.is_stone_at(beside))
+      .all(beside => picture.shows(beside) and is_stone(picture.color_at(beside)))
     stones += 1
   }
 

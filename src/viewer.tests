@@ -51,6 +51,8 @@ pub fn circle(center: Vec2, radius: F32) -> List<Vec2> {
   List.filled_by(24, step => center + direction(F32(step * 15).to_radians()) * radius)
 }
 
+// What each kind of thing looks like. Every test that knows a thing by its color asks here.
+
 // Gold is redder than it's green too, but has far less blue.
 pub fn is_pink(color: Rgb) -> Bool {
   color.r > 0.7 and color.r > color.g + 0.1 and color.b > color.g - 0.1
@@ -61,3 +63,22 @@ pub fn is_gold(color: Rgb) -> Bool {
   hue = 60 * (color.g - color.b) / (color.r - color.b)
   color.r >= 170.0 / 255 and color.b <= color.r / 2 and 35 <= hue <= 55
 }
+
+pub fn is_white(color: Rgb) -> Bool { min(min(color.r, color.g), color.b) > 0.7 }
+
+// Water, mist, hide and lamplight all have more green than one of red and blue. The paint hasn't.
+pub fn is_stained(color: Rgb) -> Bool { min(color.r, color.b) > color.g + 0.02 }
+
+// A hippo's hide is paler and less blue than the water.
+pub fn is_stone(color: Rgb) -> Bool { color.r > 0.17 and color.b - color.r < 0.15 }
+
+pub fn is_lantern(color: Rgb) -> Bool { color.g > 0.95 and color.b < 0.9 }
+
+// Her green sleeve and the brush's blue handle are the only cool, bright things on the lake.
+pub fn is_her_arm(color: Rgb) -> Bool { color.b > 0.7 and color.g > color.r + 0.08 }
+
+// Her skin is much redder than her hair, her smock or the planks.
+pub fn is_her_skin(color: Rgb) -> Bool { color.r > 0.8 }
+
+// Her own mouth is a deeper red than her skin, her hair or the planks.
+pub fn is_her_mouth(color: Rgb) -> Bool { color.r > color.g + 0.3 and color.b > color.g - 0.1 }
