@@ -7,7 +7,7 @@ import ./viewer {
 
 const test_width = 480
 
-fn film_at(
+pub fn film_at(
   tick: Int,
   style: camera.Style = :wide,
   seed: Int = 1,
@@ -178,6 +178,10 @@ fn distance_to_line(point: Vec2, from: Vec2, to: Vec2) -> F32 {
   canvas.stroke(point, from, to, 0, 0)
 }
 
+// A hippo drifts a fifth of the way home on each tick. After this many, even one that began 200
+// away is within a quarter of a unit, and so counts as not having moved.
+const drifting_ticks = 30
+
 // An open mouth extends 60 from the middle of its hippo, and her sleeve 6 from the line of her arm.
 fn Film.check_room(self) {
   her = @night.her
@@ -195,7 +199,7 @@ fn Film.check_room(self) {
 
     // None is carried off, or is still astray when she has long been at rest somewhere else.
     expect (point - home).length() < 200
-    if her.task is :yawning(age) and her.drowse + age >= 30 {
+    if her.task is :yawning(age) and her.drowse + age >= drifting_ticks {
       expect (home - @boat.pose.center).length() < 400
     }
   }
@@ -250,6 +254,10 @@ test "on any route, each mouth is in view and clear of the rest, and she works w
 
 const half_a_close_pixel: F32 = 0.625
 
+// The boat makes 45% of what's left of a turn on each tick. After this many, less than a hundredth
+// is left, and it looks to have swung round. It's the test's own measure, and not the boat's.
+const swinging_ticks = 8
+
 // Where a hippo last got to by a move that could be seen, and what that move was.
 data Trail { at: Vec2, move: Vec2 = shading.vec2(0, 0) }
 
@@ -265,7 +273,10 @@ fn Film.check_settling(edit self, ticks: Int) {
     since_turn = if @night.her.patient == patient { since_turn + 1 } else { 0 }
     for index, at in @crowd.centers {
       move = at - trails[index].at
-      if since_turn == 0 or since_turn == 8 { trails[index] = Trail { at: trails[index].at } }
+      if since_turn == 0 or since_turn == swinging_ticks {
+        trails[index] = Trail { at: trails[index].at }
+      }
+
       if rested < 12 {
         trails[index] = Trail { at }
       } else if move.length() > half_a_close_pixel {

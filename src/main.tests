@@ -1,5 +1,6 @@
 // These tests run the real main on a simulated machine.
 import server/scenarios { CommandResult, read_file_bytes, run_command, write_file }
+import ./film { film_at }
 
 fn with_tool(scene: fn()) {
   scenarios.run(main, autostart: false, files: [("taken", "")], scene)
@@ -21,19 +22,6 @@ test "frames are saved under their numbers, and are the same wherever the run st
   })
 }
 
-fn frame_of(
-  seed: Int,
-  style: camera.Style,
-  number: Int,
-  width: canvas.Width,
-  plan: Str = "",
-  drowse: hygienist.Drowse = 30,
-) -> List<u8> {
-  var film = Film.new(seed, style, route.parse(plan), drowse)
-  for _ in 0..number { film.advance() }
-  film.frame(width)
-}
-
 test "each camera gives its own view, and the story is the default" with scenarios {
   with_tool(() => {
     // By frame 40 the story has begun to lean in, so the three views all differ.
@@ -44,7 +32,7 @@ test "each camera gives its own view, and the story is the default" with scenari
     }
 
     styles: List<camera.Style> = [:wide, :close, :story, :story]
-    expect frames == styles.map(style => frame_of(1, style, 40, 50))
+    expect frames == styles.map(style => film_at(40, style).frame(50))
     expect Set.of(frames).size == 3
   })
 }
@@ -52,8 +40,8 @@ test "each camera gives its own view, and the story is the default" with scenari
 test "each file holds the frame of its number, on the lake that was asked for" with scenarios {
   with_tool(() => {
     expect run_command("--out a --width 16 --frames 2 --seed -7") == CommandResult {}
-    expect read_file_bytes("a/00000.ppm") == frame_of(-7, :story, 0, 16)
-    expect read_file_bytes("a/00001.ppm") == frame_of(-7, :story, 1, 16)
+    expect read_file_bytes("a/00000.ppm") == film_at(0, :story, seed: -7).frame(16)
+    expect read_file_bytes("a/00001.ppm") == film_at(1, :story, seed: -7).frame(16)
   })
 }
 
@@ -100,8 +88,8 @@ test "a route reaches the frames, and one with no stops changes nothing" with sc
     expect run_command("--route route.txt --out a --width 50 --start 70 --frames 1")
       == CommandResult {}
     frame = read_file_bytes("a/00070.ppm") else panic("the frame is missing")
-    expect frame == frame_of(1, :story, 70, 50, plan)
-    expect (frame != frame_of(1, :story, 70, 50)) == has_stops
+    expect frame == film_at(70, :story, plan: plan).frame(50)
+    expect (frame != film_at(70, :story).frame(50)) == has_stops
   })
 }
 
@@ -272,8 +260,8 @@ test "the diary may go to a terminal, and changes no frame that's saved" with sc
 
     expect run_command("--diary --start 52 --frames 2 --width 50 --out a")
       == CommandResult { stdout: "52 yawn 513 316\n" }
-    expect read_file_bytes("a/00052.ppm") == frame_of(1, :story, 52, 50)
-    expect read_file_bytes("a/00053.ppm") == frame_of(1, :story, 53, 50)
+    expect read_file_bytes("a/00052.ppm") == film_at(52, :story).frame(50)
+    expect read_file_bytes("a/00053.ppm") == film_at(53, :story).frame(50)
   })
 }
 
@@ -401,8 +389,8 @@ test "--drowse reaches the frames, and 30 changes nothing" with scenarios {
     expect run_command("--drowse {drowse} --out a --width 50 --start 45 --frames 1")
       == CommandResult {}
     frame = read_file_bytes("a/00045.ppm") else panic("the frame is missing")
-    expect frame == frame_of(1, :story, 45, 50, drowse: drowse)
-    expect (frame == frame_of(1, :story, 45, 50)) == (drowse == 30)
+    expect frame == film_at(45, :story, drowse: drowse).frame(50)
+    expect (frame == film_at(45, :story).frame(50)) == (drowse == 30)
   })
 }
 
