@@ -17,11 +17,11 @@ data Look { afloat: F32 = 1, yawned_at: Size? = none }
 
 pub type Film {
   pub readonly night: Night,
+  pub readonly crowd: Crowd,
+  pub readonly boat: Boat,
+  pub readonly camera: Camera,
+  pub readonly tick: Size = 0,
   looks: List<Look>,
-  crowd: Crowd,
-  boat: Boat,
-  camera: Camera,
-  tick: Size = 0,
 }
   claim @looks.size == @night.hippos.size and @crowd.centers.size == @night.hippos.size
 
@@ -105,7 +105,7 @@ fn Film.paint(self, edit band: Canvas) {
   for index, member in @night.hippos { paint_shine(edit band, member, @crowd.pose(index)) }
 }
 
-fn Film.brush_point(self) -> Vec2 { @crowd.brush_point(@night, @boat) }
+pub fn Film.brush_point(self) -> Vec2 { @crowd.brush_point(@night, @boat) }
 
 // Clean teeth twinkle even in a shut mouth, which shows where she has been.
 fn paint_shine(edit band: Canvas, member: Hippo, pose: Pose) {

@@ -1,5 +1,6 @@
 import shading { Rgb, Vec2 }
 import ./canvas { View }
+import ./crowd { check_room }
 import ./lake
 import ./viewer {
   Picture, is_gold, is_her_arm, is_her_mouth, is_lantern, is_pink, is_stained, is_stone, is_white,
@@ -20,19 +21,19 @@ pub fn film_at(
 }
 
 // The current frame, as the command would save it.
-fn Film.picture(self) -> Picture { viewer.open(@frame(test_width), @camera.view()) }
+pub fn picture_of(film: Film) -> Picture { viewer.open(film.frame(test_width), film.camera.view()) }
 
 // A small picture of the same scene, which is `span` across.
-fn Film.close_up(self, center: Vec2, span: F32, width: canvas.Width) -> Picture {
+pub fn close_up(film: Film, center: Vec2, span: F32, width: canvas.Width) -> Picture {
   view = View { center, zoom: 4800 / span }
-  viewer.open(canvas.picture(width, view, (edit band) => @paint(edit band)), view)
+  viewer.open(canvas.picture(width, view, (edit band) => film.paint(edit band)), view)
 }
 
-fn is_open(member: Hippo) -> Bool { member.mood is :yawning(3..=13) }
+pub fn is_open(member: Hippo) -> Bool { member.mood is :yawning(3..=13) }
 
 test "every open mouth shows pink, and no shut one does" {
   film = film_at(each(0, 120, 400))
-  picture = film.picture()
+  picture = picture_of(film)
   for index, member in film.night.hippos {
     palate = picture.color_at(film.crowd.pose(index).to_lake(shading.vec2(32, 0)))
     if is_open(member) { expect is_pink(palate) }
@@ -56,7 +57,7 @@ test "a yawn's paint spreads, cools from rose to blue, and leaves no stain" {
 
 test "in the film, paint blooms around every open mouth, and nowhere else" {
   film = film_at(each(50, 66, 120, 400))
-  picture = film.picture()
+  picture = picture_of(film)
   stirred = film.night.hippos.filter(member => member.mood is not :calm)
   mouths = film.night.hippos.filter(member => member.is_yawning())
   gleams = mouths.filter(member => member.seen_within() > 175)
@@ -82,7 +83,7 @@ test "in the film, paint blooms around every open mouth, and nowhere else" {
 
 test "in the film, a ring's paint dries from rose to violet behind it" {
   film = film_at(120)
-  picture = film.picture()
+  picture = picture_of(film)
   var wet = shading.black, drying = shading.black
   for member in film.night.hippos {
     for point in viewer.circle(canvas.point_of(member.at), 60) {
@@ -94,12 +95,12 @@ test "in the film, a ring's paint dries from rose to violet behind it" {
   expect wet.r > wet.b > wet.g and drying.b > drying.r > drying.g
 }
 
-fn Film.check_brush(self) {
-  brush = @brush_point()
-  is_brushing = @night.her.task is :brushing(_)
-  for index, member in @night.hippos {
-    distance = (brush - @crowd.centers[index]).length()
-    if index == @night.her.patient {
+pub fn check_brush(film: Film) {
+  brush = film.brush_point()
+  is_brushing = film.night.her.task is :brushing(_)
+  for index, member in film.night.hippos {
+    distance = (brush - film.crowd.centers[index]).length()
+    if index == film.night.her.patient {
       expect (distance < 55 * hippo_art.gape(member.mood)) == is_brushing
     } else if not is_open(member) and not is_brushing {
       expect distance > 44  // That's as far as a shut snout, or a half-open mouth, extends.
@@ -111,7 +112,7 @@ test "her brush is drawn in the mouth while she works, and never near one that's
   var film = Film.new(each(1, 2), :wide), strokes = 0
   for _ in 0..720 {
     film.advance()
-    film.check_brush()
+    check_brush(film)
     if film.night.her.task is :brushing(_) { strokes += 1 }
   }
 
@@ -123,7 +124,7 @@ test "her idle brush stays out of the mouth of a patient that's right beside the
   var film = film_at(590, seed: 97, plan: plan)
   for _ in 0..20 {
     film.advance()
-    film.check_brush()
+    check_brush(film)
   }
 }
 
@@ -139,7 +140,7 @@ test "in the picture, her arm reaches the tooth while she works, and is otherwis
     center = if her.task is :rowing { seat } else { seat.mix(pose.center, 0.6) }
 
     // The brush's handle is thin, so it takes small pixels to follow it.
-    picture = film.close_up(center, 320, if her.task is :brushing(_) { 240 } else { 80 })
+    picture = close_up(film, center, 320, if her.task is :brushing(_) { 240 } else { 80 })
     arm = picture.points_of(is_her_arm)
     tip = arm.max_by(point => (point - seat).length()) else panic("she isn't in the picture")
     if her.task is :brushing(_) {
@@ -154,75 +155,11 @@ test "in the picture, her arm reaches the tooth while she works, and is otherwis
   expect strokes >= 40 and escapes >= 2
 }
 
-test "a hippo that has made room for the boat doesn't close its mouth on her arm" {
-  film = film_at(266, seed: 80)
-  her = film.night.her
-  expect her.task is :brushing(_)
-  arm = film.close_up(canvas.point_of(her.at), 320, 240).points_of(is_her_arm)
-  for index, member in film.night.hippos {
-    if member.mood is not :yawning(14..=15) { continue }
-    expect arm.all(point => (point - film.crowd.centers[index]).length() > 44)
-  }
-}
-
-test "a hippo that has made room for the boat doesn't cover another one's yawn" {
-  film = film_at(237, seed: 174)
-  for index, member in film.night.hippos {
-    if not member.is_yawning() { continue }
-    center = film.crowd.centers[index]
-    expect film.crowd.centers.count(other => (other - center).length() < 60) == 1
-  }
-}
-
-fn distance_to_line(point: Vec2, from: Vec2, to: Vec2) -> F32 {
-  canvas.stroke(point, from, to, 0, 0)
-}
-
-// A hippo drifts a fifth of the way home on each tick. After this many, even one that began 200
-// away is within a quarter of a unit, and so counts as not having moved.
-const drifting_ticks = 30
-
-// An open mouth extends 60 from the middle of its hippo, and her sleeve 6 from the line of her arm.
-fn Film.check_room(self) {
-  her = @night.her
-  shoulder = @boat.pose.to_lake(shading.vec2(-2, 15))
-  stern = @boat.pose.to_lake(shading.vec2(-72, 0))
-  brush = @brush_point()
-  for index, point in @crowd.centers {
-    home = canvas.point_of(@night.hippos[index].at)
-    expect distance_to_line(point, stern, @boat.pose.center) > 60
-    if index != her.patient { expect distance_to_line(point, shoulder, brush) > 66 }
-
-    // Those that haven't moved lie a length apart, as the lake's tests show.
-    if (point - home).length() < 1 { continue }
-    expect @crowd.centers.count(other => (other - point).length() < 75) == 1
-
-    // None is carried off, or is still astray when she has long been at rest somewhere else.
-    expect (point - home).length() < 200
-    if her.task is :yawning(age) and her.drowse + age >= drifting_ticks {
-      expect (home - @boat.pose.center).length() < 400
-    }
-  }
-}
-
-test "on any lake, each hippo is drawn clear of the others, her boat and her arm" (seed: Int) {
-  set_time_limit(120s)
-  var film = Film.new(seed, :wide)
-  for _ in 0..400 {
-    film.check_room()
-    film.advance()
-  }
-}
-
-test "a hippo that's wedged between the boat and her new patient gets clear of her arm" {
-  film_at(604, seed: 143, plan: "clean 0 245\nclean 32 217\nclean 0 229").check_room()
-}
-
 // A stop that's `across` and `down` from the last, so that she often has to turn on the spot.
-data Hop { errand: route.Errand, across: Offset, down: Offset }
-type Offset = Int where -35 <= it <= 35
+pub data Hop { errand: route.Errand, across: Offset, down: Offset }
+pub type Offset = Int where -35 <= it <= 35
 
-fn route_from(start: lake.Spot, hops: [Hop]) -> Text {
+pub fn route_from(start: lake.Spot, hops: [Hop]) -> Text {
   var plan = "", x = start.x / 5, y = start.y / 5
   for hop in hops {
     x = (x + hop.across).clamp(0, 959)
@@ -244,85 +181,12 @@ test "on any route, each mouth is in view and clear of the rest, and she works w
   style: camera.Style = if is_story { :story } else { :wide }
   var film = film_at(0, style, seed, route_from(start, hops), drowse)
   for _ in 0..450 {
-    film.check_room()
-    film.check_brush()
-    film.check_view()
+    check_room(film)
+    check_brush(film)
+    check_view(film)
     expect (film.brush_point() - film.boat.pose.center).length() < 160
     film.advance()
   }
-}
-
-const half_a_close_pixel: F32 = 0.625
-
-// The boat makes 45% of what's left of a turn on each tick. After this many, less than a hundredth
-// is left, and it looks to have swung round. It's the test's own measure, and not the boat's.
-const swinging_ticks = 8
-
-// Where a hippo last got to by a move that could be seen, and what that move was.
-data Trail { at: Vec2, move: Vec2 = shading.vec2(0, 0) }
-
-// Plays on. Once she has neither rowed nor brushed for twelve frames, no hippo may go back on its
-// last move, however slowly. If she turns on the spot to a new patient, a hippo may dodge the boat,
-// and drift back once it has swung round.
-fn Film.check_settling(edit self, ticks: Int) {
-  var trails = @crowd.centers.map(at => Trail { at }), rested = 0, since_turn = 0
-  for _ in 0..ticks {
-    patient = @night.her.patient
-    @advance()
-    rested = if @night.her.task is :rowing | :brushing(_) { 0 } else { rested + 1 }
-    since_turn = if @night.her.patient == patient { since_turn + 1 } else { 0 }
-    for index, at in @crowd.centers {
-      move = at - trails[index].at
-      if since_turn == 0 or since_turn == swinging_ticks {
-        trails[index] = Trail { at: trails[index].at }
-      }
-
-      if rested < 12 {
-        trails[index] = Trail { at }
-      } else if move.length() > half_a_close_pixel {
-        expect move.dot(trails[index].move) >= 0
-        trails[index] = Trail { at, move }
-      }
-    }
-  }
-}
-
-test "a hippo that's crowded against her resting boat doesn't shiver" {
-  (seed, ticks) = each((141, 220), (151, 60), (152, 60), (180, 60), (244, 550))
-  var film = Film.new(seed, :close)
-  film.check_settling(ticks)
-}
-
-test "when she turns on the spot to her next stop, hippos dodge once and stay clear of the boat" {
-  (seed, plan) = each(
-    (15, "wake 293 193\nwake 283 211"),
-    (44, "wake 754 0\nwake 741 10"),
-    (57, "wake 303 361\nwake 293 380"),
-    (63, "wake 482 384\nwake 478 376"),
-    (70, "wake 874 357\nwake 873 346"),
-  )
-
-  var film = film_at(0, :wide, seed, plan, drowse: 2), watched = copy film
-  watched.check_settling(120)
-  expect crowd.rest_before_last_turn(watched.crowd) > 12
-  for _ in 0..120 {
-    film.advance()
-    film.check_room()
-    film.check_brush()
-  }
-}
-
-test "on any lake and route, hippos settle beside her resting boat" (
-  seed: Int,
-  start: lake.Spot,
-  hops: [Hop; 6],
-  has_route: Bool,
-  drowse: Drowse,
-) {
-  set_time_limit(120s)
-  plan = if has_route { route_from(start, hops) } else { "" }
-  var film = film_at(0, :wide, seed, plan, drowse)
-  film.check_settling(600)
 }
 
 test "in each corner and on each shore, the story shows her yawn and the close camera her boat" {
@@ -330,7 +194,7 @@ test "in each corner and on each shore, the story shows her yawn and the close c
   style = each(camera.Style.story, :close)
   var film = film_at(0, style, plan: "wake {x} {y}")
   while film.night.her.task != :yawning(8) { film.advance() }
-  picture = film.picture()
+  picture = picture_of(film)
   expect picture.view.zoom == 4 and film.her_gape(picture) >= 10
   expect picture.shows(film.boat.keel().from)
 }
@@ -345,7 +209,7 @@ test "her mouth opens and closes as she yawns, and at no other time" {
   var film = Film.new(1, :wide), gapes = List<Int>()
   for _ in 0..80 {
     film.advance()
-    gape = film.her_gape(film.close_up(canvas.point_of(film.night.her.at), 50, 50))
+    gape = film.her_gape(close_up(film, canvas.point_of(film.night.her.at), 50, 50))
     if film.night.her.task is :yawning(_) { gapes.push(gape) } else { expect gape == 0 }
   }
 
@@ -359,7 +223,7 @@ test "the story shows her yawn, just before each round's first hippo opens" {
   for _ in 0..2 {
     film.advance()
     while film.night.her.task != :yawning(8) { film.advance() }
-    expect film.her_gape(film.picture()) >= 10
+    expect film.her_gape(picture_of(film)) >= 10
   }
 }
 
@@ -373,25 +237,25 @@ test "the story leans in at one pace, so a short drowse leaves it farther off wh
 
 test "the story shows the yawns that a gleam starts near the edge of its view" {
   film = film_at(699, :story)
-  picture = film.picture()
+  picture = picture_of(film)
   for index, member in film.night.hippos {
     if member.mood is not :yawning(0) { continue }
     expect picture.shows(hippo_art.tooth_point(member, film.crowd.pose(index), 0))
   }
 }
 
-fn Film.check_view(self) {
-  view = @camera.view()
-  if @night.her.task is :yawning(_) {
-    her_face = (@boat.pose.center - view.center).abs() + 20
+pub fn check_view(film: Film) {
+  view = film.camera.view()
+  if film.night.her.task is :yawning(_) {
+    her_face = (film.boat.pose.center - view.center).abs() + 20
     expect her_face.x < 2400 / view.zoom and her_face.y < 1440 / view.zoom
   }
 
-  for index, member in @night.hippos {
+  for index, member in film.night.hippos {
     if not member.is_yawning() { continue }
 
     // A mouth extends 60 from the middle of its hippo.
-    farthest = (@crowd.centers[index] - view.center).abs() + 60
+    farthest = (film.crowd.centers[index] - view.center).abs() + 60
     expect farthest.x < 2400 / view.zoom and farthest.y < 1440 / view.zoom
   }
 }
@@ -409,8 +273,8 @@ test "at the shore, the boat doesn't push a yawning hippo out of the picture" {
   var film = film_at(1168, each(camera.Style.wide, :story), 126, plan)
   for _ in 0..12 {
     film.advance()
-    film.check_view()
-    film.check_room()
+    check_view(film)
+    check_room(film)
   }
 }
 
@@ -421,7 +285,7 @@ test "on any lake, the story shows the whole of every yawn, wherever it's drawn"
   // That takes in two of her yawns, and the camera's drawing back from each.
   for _ in 0..290 {
     film.advance()
-    film.check_view()
+    check_view(film)
   }
 }
 
@@ -431,7 +295,7 @@ test "in the film, the tusks that she has cleaned are white, and the rest are ye
   film = film_at(tick)
   patient = film.night.hippos[film.night.her.patient]
   pose = film.crowd.pose(film.night.her.patient)
-  picture = film.close_up(pose.center, 240, 240)
+  picture = close_up(film, pose.center, 240, 240)
   expect patient.teeth.count(shine => shine > 0) == cleaned
   for tooth, shine in patient.teeth {
     // The dullest part of the tusk's root counts, so that a sparkle's ray can't pass for white.
@@ -448,7 +312,7 @@ test "clean teeth twinkle in a shut mouth, and dull ones don't" {
   for index, member in film.night.hippos {
     center = film.crowd.centers[index]
     if member.shine() == 0 and index % 20 != 0 { continue }  // A sample of the dull ones will do.
-    twinkle = film.close_up(center, 160, 80)
+    twinkle = close_up(film, center, 160, 80)
       .points_of(is_white)
       .any(point => (point - center).length() < 42)
     expect twinkle == (member.shine() > 0)
@@ -474,7 +338,7 @@ test "a gold ring is drawn as far out as the gleam reaches, and only around a gl
   film = film_at(tick)
   patient = film.night.hippos[film.night.her.patient]
   center = canvas.point_of(patient.at)
-  picture = film.close_up(center, 2800, 400)
+  picture = close_up(film, center, 2800, 400)
   rings = picture.rings_around(center)
   if reach == 0 {
     expect patient.seen_within() <= 175 and rings == []
@@ -524,7 +388,7 @@ fn Film.check_ring(self, center: Vec2, reach: F32) -> Bool {
     if @is_busy_near(center + outward * reach, reach * 0.1) { continue }
 
     width = (48 * @camera.view().zoom).to_int_clamped(48, 192)
-    picture = @close_up(center + outward * reach, 240, width)
+    picture = close_up(self, center + outward * reach, 240, width)
     expect is_gold(picture.rim_color(center, reach, outward))
     return true
   }
@@ -541,7 +405,7 @@ fn Film.check_yawns_on_ring(self, center: Vec2, reach: F32) -> Int {
     is_on_ring = reach * 0.92 < (palate - center).length() < reach * 1.08
     if not is_on_ring or (palate - @boat.pose.center).length() < 200 { continue }
 
-    expect is_pink(@close_up(palate, 20, 16).color_at(palate))
+    expect is_pink(close_up(self, palate, 20, 16).color_at(palate))
     crossed += 1
   }
 
@@ -574,7 +438,7 @@ test "a small ring is gold in the wide picture, where the paper's grain pinches 
 
 test "her lantern is the brightest thing on a still lake" {
   film = film_at(20)
-  picture = film.picture()
+  picture = picture_of(film)
   lantern = picture.color_at(film.boat.pose.to_lake(shading.vec2(-58, 0)))
   expect lantern.r > 0.95
   for center in film.crowd.centers { expect picture.color_at(center).r < lantern.r }
@@ -590,7 +454,7 @@ test "each camera's frame shows her lantern, and every hippo where it lies, at i
   )
 
   film = film_at(tick, style)
-  picture = film.picture()
+  picture = picture_of(film)
   expect picture.view.zoom == F32(zoom)
 
   seat = canvas.point_of(film.night.her.at)
@@ -614,7 +478,7 @@ test "each camera's frame shows her lantern, and every hippo where it lies, at i
 
 test "a hippo that has dozed off sinks from sight a little, and rises when it wakes" {
   (dozing, awake) = (film_at(640), film_at(700))
-  (before, after) = (dozing.picture(), awake.picture())
+  (before, after) = (picture_of(dozing), picture_of(awake))
   var sunk = shading.black, risen = shading.black
   for member in dozing.night.hippos.filter(other => other.yawns_left == 0 and other.mood is :calm) {
     sunk = sunk + before.color_at(canvas.point_of(member.at))
@@ -626,7 +490,7 @@ test "a hippo that has dozed off sinks from sight a little, and rises when it wa
 
 test "thin mist drifts over a still lake" {
   // Nothing else moves in the eastern part of the lake before her first yawn.
-  (earlier, later) = (film_at(0).picture(), film_at(60).picture())
+  (earlier, later) = (picture_of(film_at(0)), picture_of(film_at(60)))
   changes = List.filled_by(400, index => {
     point = shading.vec2(F32(3200 + index % 20 * 80), F32(index / 20 * 140))
     (later.color_at(point).g - earlier.color_at(point).g).abs()
