@@ -1,4 +1,5 @@
-import ./film { Film, Hop, check_brush, close_up, film_at, route_from }
+import ./boat { check_brush }
+import ./film { Film, Hop, close_up, film_at, route_from }
 import ./hygienist { Drowse }
 import ./viewer { is_her_arm }
 

@@ -1,4 +1,6 @@
 import shading { Rgb, Vec2 }
+import ./boat { check_brush }
+import ./camera { check_view }
 import ./canvas { View }
 import ./crowd { check_room }
 import ./lake
@@ -95,66 +97,6 @@ test "in the film, a ring's paint dries from rose to violet behind it" {
   expect wet.r > wet.b > wet.g and drying.b > drying.r > drying.g
 }
 
-pub fn check_brush(film: Film) {
-  brush = film.brush_point()
-  is_brushing = film.night.her.task is :brushing(_)
-  for index, member in film.night.hippos {
-    distance = (brush - film.crowd.centers[index]).length()
-    if index == film.night.her.patient {
-      expect (distance < 55 * hippo_art.gape(member.mood)) == is_brushing
-    } else if not is_open(member) and not is_brushing {
-      expect distance > 44  // That's as far as a shut snout, or a half-open mouth, extends.
-    }
-  }
-}
-
-test "her brush is drawn in the mouth while she works, and never near one that's closing" {
-  var film = Film.new(each(1, 2), :wide), strokes = 0
-  for _ in 0..720 {
-    film.advance()
-    check_brush(film)
-    if film.night.her.task is :brushing(_) { strokes += 1 }
-  }
-
-  expect strokes >= 40
-}
-
-test "her idle brush stays out of the mouth of a patient that's right beside the boat" {
-  plan = "wake 0 104\nclean 0 131\nclean 33 113\nwake 68 147"
-  var film = film_at(590, seed: 97, plan: plan)
-  for _ in 0..20 {
-    film.advance()
-    check_brush(film)
-  }
-}
-
-test "in the picture, her arm reaches the tooth while she works, and is otherwise in the boat" {
-  set_time_limit(120s)
-  var film = Film.new(each(1, 2), :wide), strokes = 0, escapes = 0
-  for _ in 0..720 {
-    film.advance()
-    her = film.night.her
-    seat = canvas.point_of(her.at)
-    patient = film.night.hippos[her.patient]
-    pose = film.crowd.pose(her.patient)
-    center = if her.task is :rowing { seat } else { seat.mix(pose.center, 0.6) }
-
-    // The brush's handle is thin, so it takes small pixels to follow it.
-    picture = close_up(film, center, 320, if her.task is :brushing(_) { 240 } else { 80 })
-    arm = picture.points_of(is_her_arm)
-    tip = arm.max_by(point => (point - seat).length()) else panic("she isn't in the picture")
-    if her.task is :brushing(_) {
-      expect (tip - hippo_art.tooth_point(patient, pose, her.tooth)).length() < 15
-      strokes += 1
-    } else {
-      expect (tip - seat).length() < 28
-      if her.task is :waiting and patient.mood is :yawning(14) { escapes += 1 }
-    }
-  }
-
-  expect strokes >= 40 and escapes >= 2
-}
-
 // A stop that's `across` and `down` from the last, so that she often has to turn on the spot.
 pub data Hop { errand: route.Errand, across: Offset, down: Offset }
 pub type Offset = Int where -35 <= it <= 35
@@ -186,106 +128,6 @@ test "on any route, each mouth is in view and clear of the rest, and she works w
     check_view(film)
     expect (film.brush_point() - film.boat.pose.center).length() < 160
     film.advance()
-  }
-}
-
-test "in each corner and on each shore, the story shows her yawn and the close camera her boat" {
-  (x, y) = each((0, 0), (480, 0), (959, 0), (0, 288), (959, 288), (0, 575), (480, 575), (959, 575))
-  style = each(camera.Style.story, :close)
-  var film = film_at(0, style, plan: "wake {x} {y}")
-  while film.night.her.task != :yawning(8) { film.advance() }
-  picture = picture_of(film)
-  expect picture.view.zoom == 4 and film.her_gape(picture) >= 10
-  expect picture.shows(film.boat.keel().from)
-}
-
-// How many pixels of her own open mouth show.
-fn Film.her_gape(self, picture: Picture) -> Int {
-  seat = canvas.point_of(@night.her.at)
-  picture.points_of(is_her_mouth).count(point => (point - seat).length() < 12)
-}
-
-test "her mouth opens and closes as she yawns, and at no other time" {
-  var film = Film.new(1, :wide), gapes = List<Int>()
-  for _ in 0..80 {
-    film.advance()
-    gape = film.her_gape(close_up(film, canvas.point_of(film.night.her.at), 50, 50))
-    if film.night.her.task is :yawning(_) { gapes.push(gape) } else { expect gape == 0 }
-  }
-
-  expect gapes.size == 12 and gapes.all(gape => gape > 0)
-  expect gapes[..6].is_sorted() and gapes[6..].reversed().is_sorted()
-  expect gapes[8] > 4 * gapes[0]  // It's still wide when her patient catches it.
-}
-
-test "the story shows her yawn, just before each round's first hippo opens" {
-  var film = Film.new(1, :story)
-  for _ in 0..2 {
-    film.advance()
-    while film.night.her.task != :yawning(8) { film.advance() }
-    expect film.her_gape(picture_of(film)) >= 10
-  }
-}
-
-test "the story leans in at one pace, so a short drowse leaves it farther off when she yawns" {
-  drowse = each(0, 6, 28, 120)
-  film = film_at(22 + drowse, :story, drowse: drowse)
-  expect film.night.her.task == :yawning(0)
-  expect film.camera.view().zoom == film_at(22 + min(drowse, 30), :story).camera.view().zoom
-  expect (film.camera.view().zoom < 4) == (drowse < 30)
-}
-
-test "the story shows the yawns that a gleam starts near the edge of its view" {
-  film = film_at(699, :story)
-  picture = picture_of(film)
-  for index, member in film.night.hippos {
-    if member.mood is not :yawning(0) { continue }
-    expect picture.shows(hippo_art.tooth_point(member, film.crowd.pose(index), 0))
-  }
-}
-
-pub fn check_view(film: Film) {
-  view = film.camera.view()
-  if film.night.her.task is :yawning(_) {
-    her_face = (film.boat.pose.center - view.center).abs() + 20
-    expect her_face.x < 2400 / view.zoom and her_face.y < 1440 / view.zoom
-  }
-
-  for index, member in film.night.hippos {
-    if not member.is_yawning() { continue }
-
-    // A mouth extends 60 from the middle of its hippo.
-    farthest = (film.crowd.centers[index] - view.center).abs() + 60
-    expect farthest.x < 2400 / view.zoom and farthest.y < 1440 / view.zoom
-  }
-}
-
-test "at the shore, the boat doesn't push a yawning hippo out of the picture" {
-  plan = """
-    clean 171 0
-    wake 161 22
-    clean 192 16
-    clean 959 372
-    clean 954 365
-    clean 945 348
-    clean 928 375
-    """
-  var film = film_at(1168, each(camera.Style.wide, :story), 126, plan)
-  for _ in 0..12 {
-    film.advance()
-    check_view(film)
-    check_room(film)
-  }
-}
-
-test "on any lake, the story shows the whole of every yawn, wherever it's drawn" (seed: Int) {
-  set_time_limit(120s)
-  var film = Film.new(seed, :story)
-
-  // That takes in two of her yawns, and the camera's drawing back from each.
-  for _ in 0..290 {
-    film.advance()
-    check_view(film)
   }
 }
 
@@ -434,46 +276,6 @@ test "on any lake and route, and with any camera, a ring is gold and hides no ya
 test "a small ring is gold in the wide picture, where the paper's grain pinches it" {
   film = film_at(439, :wide, 4763, "wake 333 339\nclean 334 340\nwake 334 352", drowse: 2)
   expect film.check_ring(shading.vec2(1731, 1756), 303)
-}
-
-test "her lantern is the brightest thing on a still lake" {
-  film = film_at(20)
-  picture = picture_of(film)
-  lantern = picture.color_at(film.boat.pose.to_lake(shading.vec2(-58, 0)))
-  expect lantern.r > 0.95
-  for center in film.crowd.centers { expect picture.color_at(center).r < lantern.r }
-}
-
-test "each camera's frame shows her lantern, and every hippo where it lies, at its own scale" {
-  (style, tick, zoom) = each(
-    (camera.Style.wide, 57, 1),
-    (camera.Style.close, 10, 4),
-    (camera.Style.close, 57, 4),
-    (camera.Style.story, 10, 1),
-    (camera.Style.story, 57, 4),
-  )
-
-  film = film_at(tick, style)
-  picture = picture_of(film)
-  expect picture.view.zoom == F32(zoom)
-
-  seat = canvas.point_of(film.night.her.at)
-  lantern = picture.points_of(is_lantern)
-  expect lantern.size > 0 and lantern.all(point => 48 < (point - seat).length() < 68)
-
-  var stones = 0
-  for member in film.night.hippos {
-    point = canvas.point_of(member.at)
-
-    // Those that are near her have made room for the boat, or are drifting back.
-    if not picture.shows(point) or (point - seat).length() < 400 { continue }
-    expect is_stone(picture.color_at(point))
-    expect not viewer.circle(point, 50)
-      .all(beside => picture.shows(beside) and is_stone(picture.color_at(beside)))
-    stones += 1
-  }
-
-  expect stones >= if zoom == 1 { 700 } else { 15 }
 }
 
 test "a hippo that has dozed off sinks from sight a little, and rises when it wakes" {
