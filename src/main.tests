@@ -2,12 +2,45 @@
 import server/scenarios { CommandResult, read_file_bytes, run_command, write_file }
 import ./film { film_at }
 
+with scenarios
+
 fn with_tool(scene: fn()) {
   scenarios.run(main, autostart: false, files: [("taken", "")], scene)
 }
 
-test "frames are saved under their numbers, and are the same wherever the run starts"
-    with scenarios {
+// Expects `--diary` to succeed with these options and any route. Returns all that it printed, but
+// for the last line end.
+fn diary_of(options: Str, plan: Str? = none) -> Text {
+  var lines = ""
+  with_tool(() => {
+    told = run_command("--diary {route_option(plan)} {options}")
+    lines = told.stdout.trim_suffix("\n")
+    expect told == CommandResult { stdout: if lines.is_empty() { "" } else { "{lines}\n" } }
+  })
+
+  lines
+}
+
+// Expects these options and any route to be refused by a message that contains `named`. Whichever
+// output was asked for, nothing may be printed or saved.
+fn check_refused(options: Str, named: Str, plan: Str? = none) {
+  with_tool(() => {
+    for output in ["", "--out a", "--diary"] {
+      refused = run_command("{output} {route_option(plan)} {options}")
+      expect refused.exit_code == 2 and refused.stdout == "" and refused.stderr.contains(named)
+      expect read_file_bytes("a/00000.ppm") is none
+    }
+  })
+}
+
+// Saves the route, if there is one, and returns the option that names it.
+fn route_option(plan: Str?) -> Text {
+  text = plan else return ""
+  write_file("route.txt", text)
+  "--route route.txt"
+}
+
+test "frames are saved under their numbers, and are the same wherever the run starts" {
   with_tool(() => {
     expect run_command("--out a/b --width 50 --start 70 --frames 3") == CommandResult {}
     expect run_command("--out c --width 50 --start 72 --frames 1") == CommandResult {}
@@ -22,7 +55,7 @@ test "frames are saved under their numbers, and are the same wherever the run st
   })
 }
 
-test "each camera gives its own view, and the story is the default" with scenarios {
+test "each camera gives its own view, and the story is the default" {
   with_tool(() => {
     // By frame 40 the story has begun to lean in, so the three views all differ.
     var frames = List<List<u8>>()
@@ -37,7 +70,7 @@ test "each camera gives its own view, and the story is the default" with scenari
   })
 }
 
-test "each file holds the frame of its number, on the lake that was asked for" with scenarios {
+test "each file holds the frame of its number, on the lake that was asked for" {
   with_tool(() => {
     expect run_command("--out a --width 16 --frames 2 --seed -7") == CommandResult {}
     expect read_file_bytes("a/00000.ppm") == film_at(0, :story, seed: -7).frame(16)
@@ -45,7 +78,7 @@ test "each file holds the frame of its number, on the lake that was asked for" w
   })
 }
 
-test "frames are never printed to a terminal, but can be saved from one" with scenarios {
+test "frames are never printed to a terminal, but can be saved from one" {
   with_tool(() => {
     refused = run_command("--width 16 --frames 1", has_terminal: true)
     expect refused.exit_code == 2
@@ -57,31 +90,24 @@ test "frames are never printed to a terminal, but can be saved from one" with sc
   })
 }
 
-test "a value that's out of range is refused" with scenarios {
-  with_tool(() => {
-    (option, value) = each(
-      ("--width", "15"),
-      ("--width", "16385"),
-      ("--width", "wide"),
-      ("--frames", "0"),
-      ("--camera", "sideways"),
-      ("--start", "-1"),
-      ("--start", "9223372036854775807"),
-    )
-
-    refused = run_command("{option} {value}")
-    expect refused.exit_code == 2 and refused.stdout == "" and refused.stderr.contains(option)
-  })
+test "a wrong --frames or --start is refused" {
+  check_refused("--frames 0", "--frames")
+  check_refused("--start {each("-1", "9223372036854775807")}", "--start")
 }
 
-test "a folder that can't be made is reported" with scenarios {
+test "a wrong --width or --camera is refused" {
+  check_refused("--width {each("15", "16385", "wide")}", "--width")
+  check_refused("--camera sideways", "--camera")
+}
+
+test "a folder that can't be made is reported" {
   with_tool(() => {
     failed = run_command("--out taken")
     expect failed.exit_code == 1 and failed.stderr.starts_with("hippos: \"taken\"")
   })
 }
 
-test "a route reaches the frames, and one with no stops changes nothing" with scenarios {
+test "a route reaches the frames, and one with no stops changes nothing" {
   with_tool(() => {
     (plan, has_stops) = each(("wake 0 0\n", true), ("# no stops yet\n\n", false))
     write_file("route.txt", plan)
@@ -93,28 +119,14 @@ test "a route reaches the frames, and one with no stops changes nothing" with sc
   })
 }
 
-test "a route that's wrong or can't be read is named, and nothing is printed or saved"
-    with scenarios {
-  with_tool(() => {
-    write_file("route.txt", "# the east shore\nclean 959 288\nclean 960 288\n")
-    (file, named) = each(("route.txt", "line 3"), ("missing.txt", "missing.txt"))
-    output = each("", "--out a", "--diary")
-    refused = run_command("--route {file} --frames 60 --width 16 {output}")
-    expect refused.exit_code == 2 and refused.stdout == "" and refused.stderr.contains(named)
-    expect read_file_bytes("a/00000.ppm") is none
-  })
+test "a route that's wrong or can't be read is refused" {
+  plan = "# the east shore\nclean 959 288\nclean 960 288\n"
+  check_refused("--frames 60 --width 16", "line 3", plan)
+  check_refused("--route missing.txt --frames 60 --width 16", "missing.txt")
 }
 
-// Expects the command to print this diary, given this route in route.txt.
-fn check_diary(options: Str, plan: Str, expected: Str) {
-  with_tool(() => {
-    write_file("route.txt", plan)
-    expect run_command(options) == CommandResult { stdout: "{expected}\n" }
-  })
-}
-
-test "the default night's diary" with scenarios {
-  expected = """
+test "the default night's diary" {
+  expect diary_of("") == """
     52 yawn 513 316
     67 tooth 1 513 316
     70 tooth 2 513 316
@@ -145,11 +157,10 @@ test "the default night's diary" with scenarios {
     698 tooth 2 493 486
     701 tooth 3 493 486
     """
-  check_diary("--diary", "", expected)
 }
 
-test "a diary from --start, on a route with no stops" with scenarios {
-  expected = """
+test "a diary from --start, on a route with no stops" {
+  expect diary_of("--start 184 --frames 94", "# no stops yet\n\n") == """
     184 still 801
     214 yawn 513 316
     229 tooth 4 513 316
@@ -157,11 +168,11 @@ test "a diary from --start, on a route with no stops" with scenarios {
     276 tooth 2 376 134
     277 circles 428 185
     """
-  check_diary("--diary --route route.txt --start 184 --frames 94", "# no stops yet\n\n", expected)
 }
 
-test "the diary of three wake stops, two of them at the shore" with scenarios {
-  expected = """
+test "the diary of three wake stops, two of them at the shore" {
+  plan = "# rings only\r\nwake 480 288\r\n\r\n  wake\t0 0\r\nwake 959 575"
+  expect diary_of("--frames 563", plan) == """
     50 yawn 480 288
     62 done 1
     187 still 801
@@ -174,15 +185,11 @@ test "the diary of three wake stops, two of them at the shore" with scenarios {
     561 tooth 2 657 363
     562 circles 738 357
     """
-  check_diary(
-    "--diary --route route.txt --frames 563",
-    "# rings only\r\nwake 480 288\r\n\r\n  wake\t0 0\r\nwake 959 575",
-    expected,
-  )
 }
 
-test "a diary beside saved frames, whose places ignore the camera and the width" with scenarios {
-  expected = """
+test "a diary beside saved frames, whose places ignore the camera and the width" {
+  plan = "wake 100 288\nclean 480 288\nclean 700 200\n"
+  expect diary_of("--seed 7 --frames 320 --camera close --width 16 --out frames", plan) == """
     52 yawn 104 282
     64 done 1
     159 tooth 1 480 288
@@ -198,15 +205,11 @@ test "a diary beside saved frames, whose places ignore the camera and the width"
     283 done 3
     317 tooth 1 573 393
     """
-  check_diary(
-    "--diary --route route.txt --seed 7 --frames 320 --camera close --width 16 --out frames",
-    "wake 100 288\nclean 480 288\nclean 700 200\n",
-    expected,
-  )
 }
 
-test "the diary of a route that names hippos twice running" with scenarios {
-  expected = """
+test "the diary of a route that names hippos twice running" {
+  plan = "clean 480 288\nclean 480 288\nwake 200 200\nclean 200 200\n"
+  expect diary_of("--frames 680", plan) == """
     50 yawn 480 288
     65 tooth 1 480 288
     68 tooth 2 480 288
@@ -229,22 +232,16 @@ test "the diary of a route that names hippos twice running" with scenarios {
     526 tooth 2 203 205
     529 tooth 3 203 205
     """
-  check_diary(
-    "--diary --route route.txt --frames 680",
-    "clean 480 288\nclean 480 288\nwake 200 200\nclean 200 200\n",
-    expected,
-  )
 }
 
-test "the diary of a stop that's equally near to two hippos" with scenarios {
-  expected = """
+test "the diary of a stop that's equally near to two hippos" {
+  expect diary_of("--frames 70", "clean 507 286\n") == """
     54 yawn 518 284
     69 tooth 1 518 284
     """
-  check_diary("--diary --route route.txt --frames 70", "clean 507 286\n", expected)
 }
 
-test "--start only hides earlier lines, even on the frame of a line" with scenarios {
+test "--start only hides earlier lines, even on the frame of a line" {
   with_tool(() => {
     write_file("route.txt", "wake 100 288\nclean 480 288\n")
     (start, line) = each((64, "64 done 1\n"), (65, ""), (163, "163 circles 412 309\n"), (164, ""))
@@ -253,7 +250,7 @@ test "--start only hides earlier lines, even on the frame of a line" with scenar
   })
 }
 
-test "the diary may go to a terminal, and changes no frame that's saved" with scenarios {
+test "the diary may go to a terminal, and changes no frame that's saved" {
   with_tool(() => {
     told = run_command("--diary --start 52 --frames 1", has_terminal: true)
     expect told.exit_code == 0 and told.stdout.trim() == "52 yawn 513 316"
@@ -265,8 +262,8 @@ test "the diary may go to a terminal, and changes no frame that's saved" with sc
   })
 }
 
-test "the diary of a short drowse" with scenarios {
-  expected = """
+test "the diary of a short drowse" {
+  expect diary_of("--drowse 6 --frames 260") == """
     28 yawn 513 316
     43 tooth 1 513 316
     46 tooth 2 513 316
@@ -279,11 +276,10 @@ test "the diary of a short drowse" with scenarios {
     225 circles 428 185
     227 tooth 3 376 134
     """
-  check_diary("--diary --drowse 6 --frames 260", "", expected)
 }
 
-test "the diary of a drowse of 30 is the default night's" with scenarios {
-  expected = """
+test "the diary of a drowse of 30 is the default night's" {
+  expect diary_of("--drowse 30 --frames 230") == """
     52 yawn 513 316
     67 tooth 1 513 316
     70 tooth 2 513 316
@@ -292,11 +288,10 @@ test "the diary of a drowse of 30 is the default night's" with scenarios {
     214 yawn 513 316
     229 tooth 4 513 316
     """
-  check_diary("--diary --drowse 30 --frames 230", "", expected)
 }
 
-test "the diary of the longest drowse, beside saved frames" with scenarios {
-  expected = """
+test "the diary of the longest drowse, beside saved frames" {
+  expect diary_of("--drowse 120 --frames 420 --width 16 --out frames") == """
     142 yawn 513 316
     157 tooth 1 513 316
     160 tooth 2 513 316
@@ -305,11 +300,10 @@ test "the diary of the longest drowse, beside saved frames" with scenarios {
     394 yawn 513 316
     409 tooth 4 513 316
     """
-  check_diary("--diary --drowse 120 --frames 420 --width 16 --out frames", "", expected)
 }
 
-test "the diary of no drowse, where she yawns as the lake falls still" with scenarios {
-  expected = """
+test "the diary of no drowse, where she yawns as the lake falls still" {
+  expect diary_of("--drowse 0 --frames 230") == """
     22 yawn 513 316
     37 tooth 1 513 316
     40 tooth 2 513 316
@@ -322,11 +316,11 @@ test "the diary of no drowse, where she yawns as the lake falls still" with scen
     213 circles 428 185
     215 tooth 3 376 134
     """
-  check_diary("--diary --drowse 0 --frames 230", "", expected)
 }
 
-test "the diary of a drowse of one frame, at wake stops" with scenarios {
-  expected = """
+test "the diary of a drowse of one frame, at wake stops" {
+  plan = "wake 480 288\nwake 480 288\nclean 400 250\n"
+  expect diary_of("--drowse 1 --frames 420", plan) == """
     21 yawn 480 288
     33 done 1
     158 still 801
@@ -347,15 +341,11 @@ test "the diary of a drowse of one frame, at wake stops" with scenarios {
     362 tooth 3 408 217
     403 tooth 4 408 217
     """
-  check_diary(
-    "--diary --drowse 1 --frames 420 --route route.txt",
-    "wake 480 288\nwake 480 288\nclean 400 250\n",
-    expected,
-  )
 }
 
-test "the diary of a drowse on another lake, from --start" with scenarios {
-  expected = """
+test "the diary of a drowse on another lake, from --start" {
+  plan = "wake 100 288\nclean 480 288\n"
+  expect diary_of("--drowse 12 --frames 200 --seed 7 --start 40", plan) == """
     46 done 1
     141 tooth 1 480 288
     144 tooth 2 480 288
@@ -367,23 +357,17 @@ test "the diary of a drowse on another lake, from --start" with scenarios {
     232 tooth 2 535 82
     235 tooth 3 535 82
     """
-  check_diary(
-    "--diary --drowse 12 --frames 200 --seed 7 --start 40 --route route.txt",
-    "wake 100 288\nclean 480 288\n",
-    expected,
-  )
 }
 
-test "with no drowse, her wait gives way to her patient's rest" with scenarios {
+test "with no drowse, her wait gives way to her patient's rest" {
   set_time_limit(120s)
-  expected = """
+  expect diary_of("--seed 2 --drowse 0 --start 3820 --frames 6") == """
     3822 still 7960
     3824 yawn 475 191
     """
-  check_diary("--diary --seed 2 --drowse 0 --start 3820 --frames 6", "", expected)
 }
 
-test "--drowse reaches the frames, and 30 changes nothing" with scenarios {
+test "--drowse reaches the frames, and 30 changes nothing" {
   with_tool(() => {
     drowse = each(0, 30, 120)
     expect run_command("--drowse {drowse} --out a --width 50 --start 45 --frames 1")
@@ -394,18 +378,13 @@ test "--drowse reaches the frames, and 30 changes nothing" with scenarios {
   })
 }
 
-test "a wrong --drowse is named, and nothing is printed or saved" with scenarios {
-  with_tool(() => {
-    value = each("121", "2.5", "-1", "long", "99999999999999999999", "")
-    output = each("--diary", "--out a --width 16")
-    refused = run_command("{output} --drowse {value}")
-    expect refused.exit_code == 2 and refused.stdout == "" and refused.stderr.contains("--drowse")
-    expect read_file_bytes("a/00000.ppm") is none
-  })
+test "a wrong --drowse is refused" {
+  value = each("121", "2.5", "-1", "long", "99999999999999999999", "")
+  check_refused("--width 16 --drowse {value}", "--drowse")
 }
 
-test "a route whose lines end in CR alone keeps the stops after its comment" with scenarios {
-  expected = """
+test "a route whose lines end in CR alone keeps the stops after its comment" {
+  expect diary_of("--frames 200", "# Start a wave\rwake 100 288\rclean 480 288\r") == """
     52 yawn 94 291
     64 done 1
     158 tooth 1 480 288
@@ -415,15 +394,10 @@ test "a route whose lines end in CR alone keeps the stops after its comment" wit
     198 tooth 4 480 288
     198 done 2
     """
-  check_diary(
-    "--diary --route route.txt --frames 200",
-    "# Start a wave\rwake 100 288\rclean 480 288\r",
-    expected,
-  )
 }
 
-test "a CR alone parts two stops, and the last needs no line end" with scenarios {
-  expected = """
+test "a CR alone parts two stops, and the last needs no line end" {
+  expect diary_of("--frames 160", "wake 480 288\rclean 400 250") == """
     50 yawn 480 288
     62 done 1
     85 tooth 1 400 258
@@ -433,11 +407,10 @@ test "a CR alone parts two stops, and the last needs no line end" with scenarios
     125 tooth 4 400 258
     125 done 2
     """
-  check_diary("--diary --route route.txt --frames 160", "wake 480 288\rclean 400 250", expected)
 }
 
-test "a CR alone ends a comment among lines that end in LF and CR LF" with scenarios {
-  expected = """
+test "a CR alone ends a comment among lines that end in LF and CR LF" {
+  expect diary_of("--frames 260", "wake 100 288\n# then the east\rclean 700 200\r\n") == """
     52 yawn 94 291
     64 done 1
     216 tooth 1 704 199
@@ -447,43 +420,24 @@ test "a CR alone ends a comment among lines that end in LF and CR LF" with scena
     256 tooth 4 704 199
     256 done 2
     """
-  check_diary(
-    "--diary --route route.txt --frames 260",
-    "wake 100 288\n# then the east\rclean 700 200\r\n",
-    expected,
-  )
 }
 
-test "a route's lines may end in CR CR LF" with scenarios {
-  expected = """
+test "a route's lines may end in CR CR LF" {
+  expect diary_of("--frames 230", "wake 480 288\r\r\nwake 0 0\r\r\n") == """
     50 yawn 480 288
     62 done 1
     187 still 801
     217 yawn 88 105
     229 done 2
     """
-  check_diary(
-    "--diary --route route.txt --frames 230",
-    "wake 480 288\r\r\nwake 0 0\r\r\n",
-    expected,
-  )
 }
 
-test "an error's line number counts CR LF as one line end, and CR CR or LF CR as two"
-    with scenarios {
-  with_tool(() => {
-    plan =
-      each("# the east shore\r\nwake 959 288\r\rclean 960 288\r", "# one\n\r# three\rsleep 1 2\n")
-    write_file("route.txt", plan)
-    refused = run_command("--diary --route route.txt")
-    expect refused.exit_code == 2 and refused.stdout == "" and refused.stderr.contains("line 4 ")
-  })
+test "an error's line number counts CR LF as one line end, and CR CR or LF CR as two" {
+  check_refused("", "line 4 ", "# the east shore\r\nwake 959 288\r\rclean 960 288\r")
+  check_refused("", "line 4 ", "# one\n\r# three\rsleep 1 2\n")
 }
 
-test "the diary beside close frames of a hippo that's crowded against her boat" with scenarios {
-  check_diary(
-    "--diary --seed 141 --start 44 --frames 10 --camera close --out frames",
-    "",
-    "52 yawn 505 285",
-  )
+test "the diary beside close frames of a hippo that's crowded against her boat" {
+  expect diary_of("--seed 141 --start 44 --frames 10 --camera close --out frames")
+    == "52 yawn 505 285"
 }
