@@ -1,4 +1,5 @@
-// These tests run the real main on a simulated machine.
+// These tests run the real main on a simulated machine. They're grouped by option, and each
+// group ends with what's refused.
 import server/scenarios { CommandResult, read_file_bytes, run_command, write_file }
 import ./film { film_at }
 
@@ -40,6 +41,8 @@ fn route_option(plan: Str?) -> Text {
   "--route route.txt"
 }
 
+// --out
+
 test "frames are saved under their numbers, and are the same wherever the run starts" {
   with_tool(() => {
     expect run_command("--out a/b --width 50 --start 70 --frames 3") == CommandResult {}
@@ -54,6 +57,64 @@ test "frames are saved under their numbers, and are the same wherever the run st
     expect read_file_bytes("d/00072.ppm") is some(other_lake) and other_lake != frame
   })
 }
+
+test "frames are never printed to a terminal, but can be saved from one" {
+  with_tool(() => {
+    refused = run_command("--width 16 --frames 1", has_terminal: true)
+    expect refused.exit_code == 2
+    shown = refused.stdout + refused.stderr
+    expect shown.contains("give --out a folder") and not shown.contains("P6")
+
+    expect run_command("--width 16 --frames 1 --out a", has_terminal: true) == CommandResult {}
+    expect read_file_bytes("a/00000.ppm") is not none
+  })
+}
+
+test "a folder that can't be made is reported" {
+  with_tool(() => {
+    failed = run_command("--out taken")
+    expect failed.exit_code == 1 and failed.stderr.starts_with("hippos: \"taken\"")
+  })
+}
+
+// --start and --frames
+
+test "--start only hides earlier lines, even on the frame of a line" {
+  with_tool(() => {
+    write_file("route.txt", "wake 100 288\nclean 480 288\n")
+    (start, line) = each((64, "64 done 1\n"), (65, ""), (163, "163 circles 412 309\n"), (164, ""))
+    expect run_command("--diary --route route.txt --seed 7 --start {start} --frames 1")
+      == CommandResult { stdout: line }
+  })
+}
+
+test "a diary from --start, on a route with no stops" {
+  expect diary_of("--start 184 --frames 94", "# no stops yet\n\n") == """
+    184 still 801
+    214 yawn 513 316
+    229 tooth 4 513 316
+    273 tooth 1 376 134
+    276 tooth 2 376 134
+    277 circles 428 185
+    """
+}
+
+test "a wrong --frames or --start is refused" {
+  check_refused("--frames 0", "--frames")
+  check_refused("--start {each("-1", "9223372036854775807")}", "--start")
+}
+
+// --seed
+
+test "each file holds the frame of its number, on the lake that was asked for" {
+  with_tool(() => {
+    expect run_command("--out a --width 16 --frames 2 --seed -7") == CommandResult {}
+    expect read_file_bytes("a/00000.ppm") == film_at(0, :story, seed: -7).frame(16)
+    expect read_file_bytes("a/00001.ppm") == film_at(1, :story, seed: -7).frame(16)
+  })
+}
+
+// --camera and --width
 
 test "each camera gives its own view, and the story is the default" {
   with_tool(() => {
@@ -70,29 +131,29 @@ test "each camera gives its own view, and the story is the default" {
   })
 }
 
-test "each file holds the frame of its number, on the lake that was asked for" {
-  with_tool(() => {
-    expect run_command("--out a --width 16 --frames 2 --seed -7") == CommandResult {}
-    expect read_file_bytes("a/00000.ppm") == film_at(0, :story, seed: -7).frame(16)
-    expect read_file_bytes("a/00001.ppm") == film_at(1, :story, seed: -7).frame(16)
-  })
+test "a diary beside saved frames, whose places ignore the camera and the width" {
+  plan = "wake 100 288\nclean 480 288\nclean 700 200\n"
+  expect diary_of("--seed 7 --frames 320 --camera close --width 16 --out frames", plan) == """
+    52 yawn 104 282
+    64 done 1
+    159 tooth 1 480 288
+    162 tooth 2 480 288
+    163 circles 412 309
+    165 tooth 3 480 288
+    201 tooth 4 480 288
+    201 done 2
+    243 tooth 1 708 200
+    246 tooth 2 708 200
+    249 tooth 3 708 200
+    283 tooth 4 708 200
+    283 done 3
+    317 tooth 1 573 393
+    """
 }
 
-test "frames are never printed to a terminal, but can be saved from one" {
-  with_tool(() => {
-    refused = run_command("--width 16 --frames 1", has_terminal: true)
-    expect refused.exit_code == 2
-    shown = refused.stdout + refused.stderr
-    expect shown.contains("give --out a folder") and not shown.contains("P6")
-
-    expect run_command("--width 16 --frames 1 --out a", has_terminal: true) == CommandResult {}
-    expect read_file_bytes("a/00000.ppm") is not none
-  })
-}
-
-test "a wrong --frames or --start is refused" {
-  check_refused("--frames 0", "--frames")
-  check_refused("--start {each("-1", "9223372036854775807")}", "--start")
+test "the diary beside close frames of a hippo that's crowded against her boat" {
+  expect diary_of("--seed 141 --start 44 --frames 10 --camera close --out frames")
+    == "52 yawn 505 285"
 }
 
 test "a wrong --width or --camera is refused" {
@@ -100,30 +161,7 @@ test "a wrong --width or --camera is refused" {
   check_refused("--camera sideways", "--camera")
 }
 
-test "a folder that can't be made is reported" {
-  with_tool(() => {
-    failed = run_command("--out taken")
-    expect failed.exit_code == 1 and failed.stderr.starts_with("hippos: \"taken\"")
-  })
-}
-
-test "a route reaches the frames, and one with no stops changes nothing" {
-  with_tool(() => {
-    (plan, has_stops) = each(("wake 0 0\n", true), ("# no stops yet\n\n", false))
-    write_file("route.txt", plan)
-    expect run_command("--route route.txt --out a --width 50 --start 70 --frames 1")
-      == CommandResult {}
-    frame = read_file_bytes("a/00070.ppm") else panic("the frame is missing")
-    expect frame == film_at(70, :story, plan: plan).frame(50)
-    expect (frame != film_at(70, :story).frame(50)) == has_stops
-  })
-}
-
-test "a route that's wrong or can't be read is refused" {
-  plan = "# the east shore\nclean 959 288\nclean 960 288\n"
-  check_refused("--frames 60 --width 16", "line 3", plan)
-  check_refused("--route missing.txt --frames 60 --width 16", "missing.txt")
-}
+// --diary, through which the other groups also read the night
 
 test "the default night's diary" {
   expect diary_of("") == """
@@ -159,15 +197,30 @@ test "the default night's diary" {
     """
 }
 
-test "a diary from --start, on a route with no stops" {
-  expect diary_of("--start 184 --frames 94", "# no stops yet\n\n") == """
-    184 still 801
-    214 yawn 513 316
-    229 tooth 4 513 316
-    273 tooth 1 376 134
-    276 tooth 2 376 134
-    277 circles 428 185
-    """
+test "the diary may go to a terminal, and changes no frame that's saved" {
+  with_tool(() => {
+    told = run_command("--diary --start 52 --frames 1", has_terminal: true)
+    expect told.exit_code == 0 and told.stdout.trim() == "52 yawn 513 316"
+
+    expect run_command("--diary --start 52 --frames 2 --width 50 --out a")
+      == CommandResult { stdout: "52 yawn 513 316\n" }
+    expect read_file_bytes("a/00052.ppm") == film_at(52, :story).frame(50)
+    expect read_file_bytes("a/00053.ppm") == film_at(53, :story).frame(50)
+  })
+}
+
+// --route
+
+test "a route reaches the frames, and one with no stops changes nothing" {
+  with_tool(() => {
+    (plan, has_stops) = each(("wake 0 0\n", true), ("# no stops yet\n\n", false))
+    write_file("route.txt", plan)
+    expect run_command("--route route.txt --out a --width 50 --start 70 --frames 1")
+      == CommandResult {}
+    frame = read_file_bytes("a/00070.ppm") else panic("the frame is missing")
+    expect frame == film_at(70, :story, plan: plan).frame(50)
+    expect (frame != film_at(70, :story).frame(50)) == has_stops
+  })
 }
 
 test "the diary of three wake stops, two of them at the shore" {
@@ -184,26 +237,6 @@ test "the diary of three wake stops, two of them at the shore" {
     558 tooth 1 657 363
     561 tooth 2 657 363
     562 circles 738 357
-    """
-}
-
-test "a diary beside saved frames, whose places ignore the camera and the width" {
-  plan = "wake 100 288\nclean 480 288\nclean 700 200\n"
-  expect diary_of("--seed 7 --frames 320 --camera close --width 16 --out frames", plan) == """
-    52 yawn 104 282
-    64 done 1
-    159 tooth 1 480 288
-    162 tooth 2 480 288
-    163 circles 412 309
-    165 tooth 3 480 288
-    201 tooth 4 480 288
-    201 done 2
-    243 tooth 1 708 200
-    246 tooth 2 708 200
-    249 tooth 3 708 200
-    283 tooth 4 708 200
-    283 done 3
-    317 tooth 1 573 393
     """
 }
 
@@ -239,148 +272,6 @@ test "the diary of a stop that's equally near to two hippos" {
     54 yawn 518 284
     69 tooth 1 518 284
     """
-}
-
-test "--start only hides earlier lines, even on the frame of a line" {
-  with_tool(() => {
-    write_file("route.txt", "wake 100 288\nclean 480 288\n")
-    (start, line) = each((64, "64 done 1\n"), (65, ""), (163, "163 circles 412 309\n"), (164, ""))
-    expect run_command("--diary --route route.txt --seed 7 --start {start} --frames 1")
-      == CommandResult { stdout: line }
-  })
-}
-
-test "the diary may go to a terminal, and changes no frame that's saved" {
-  with_tool(() => {
-    told = run_command("--diary --start 52 --frames 1", has_terminal: true)
-    expect told.exit_code == 0 and told.stdout.trim() == "52 yawn 513 316"
-
-    expect run_command("--diary --start 52 --frames 2 --width 50 --out a")
-      == CommandResult { stdout: "52 yawn 513 316\n" }
-    expect read_file_bytes("a/00052.ppm") == film_at(52, :story).frame(50)
-    expect read_file_bytes("a/00053.ppm") == film_at(53, :story).frame(50)
-  })
-}
-
-test "the diary of a short drowse" {
-  expect diary_of("--drowse 6 --frames 260") == """
-    28 yawn 513 316
-    43 tooth 1 513 316
-    46 tooth 2 513 316
-    49 tooth 3 513 316
-    160 still 801
-    166 yawn 513 316
-    181 tooth 4 513 316
-    221 tooth 1 376 134
-    224 tooth 2 376 134
-    225 circles 428 185
-    227 tooth 3 376 134
-    """
-}
-
-test "the diary of a drowse of 30 is the default night's" {
-  expect diary_of("--drowse 30 --frames 230") == """
-    52 yawn 513 316
-    67 tooth 1 513 316
-    70 tooth 2 513 316
-    73 tooth 3 513 316
-    184 still 801
-    214 yawn 513 316
-    229 tooth 4 513 316
-    """
-}
-
-test "the diary of the longest drowse, beside saved frames" {
-  expect diary_of("--drowse 120 --frames 420 --width 16 --out frames") == """
-    142 yawn 513 316
-    157 tooth 1 513 316
-    160 tooth 2 513 316
-    163 tooth 3 513 316
-    274 still 801
-    394 yawn 513 316
-    409 tooth 4 513 316
-    """
-}
-
-test "the diary of no drowse, where she yawns as the lake falls still" {
-  expect diary_of("--drowse 0 --frames 230") == """
-    22 yawn 513 316
-    37 tooth 1 513 316
-    40 tooth 2 513 316
-    43 tooth 3 513 316
-    154 still 801
-    154 yawn 513 316
-    169 tooth 4 513 316
-    209 tooth 1 376 134
-    212 tooth 2 376 134
-    213 circles 428 185
-    215 tooth 3 376 134
-    """
-}
-
-test "the diary of a drowse of one frame, at wake stops" {
-  plan = "wake 480 288\nwake 480 288\nclean 400 250\n"
-  expect diary_of("--drowse 1 --frames 420", plan) == """
-    21 yawn 480 288
-    33 done 1
-    158 still 801
-    159 yawn 480 288
-    171 done 2
-    194 tooth 1 400 258
-    197 tooth 2 400 258
-    200 tooth 3 400 258
-    201 circles 490 269
-    234 tooth 4 400 258
-    234 done 3
-    273 tooth 1 607 369
-    276 tooth 2 607 369
-    279 tooth 3 607 369
-    314 tooth 4 607 369
-    356 tooth 1 408 217
-    359 tooth 2 408 217
-    362 tooth 3 408 217
-    403 tooth 4 408 217
-    """
-}
-
-test "the diary of a drowse on another lake, from --start" {
-  plan = "wake 100 288\nclean 480 288\n"
-  expect diary_of("--drowse 12 --frames 200 --seed 7 --start 40", plan) == """
-    46 done 1
-    141 tooth 1 480 288
-    144 tooth 2 480 288
-    145 circles 412 309
-    147 tooth 3 480 288
-    183 tooth 4 480 288
-    183 done 2
-    229 tooth 1 535 82
-    232 tooth 2 535 82
-    235 tooth 3 535 82
-    """
-}
-
-test "with no drowse, her wait gives way to her patient's rest" {
-  set_time_limit(120s)
-  expect diary_of("--seed 2 --drowse 0 --start 3820 --frames 6") == """
-    3822 still 7960
-    3824 yawn 475 191
-    """
-}
-
-test "--drowse reaches the frames, and 30 changes nothing" {
-  with_tool(() => {
-    drowse = each(0, 30, 120)
-    expect run_command("--drowse {drowse} --out a --width 50 --start 45 --frames 1")
-      == CommandResult {}
-    frame = read_file_bytes("a/00045.ppm") else panic("the frame is missing")
-    expect frame == film_at(45, :story, drowse: drowse).frame(50)
-    expect (frame == film_at(45, :story).frame(50)) == (drowse == 30)
-  })
-}
-
-test "a wrong --drowse is refused" {
-  value = each("121", "2.5", "-1", "long", "99999999999999999999", "")
-  check_refused("--width 16 --drowse {value}", "--drowse")
 }
 
 test "a route whose lines end in CR alone keeps the stops after its comment" {
@@ -432,12 +323,136 @@ test "a route's lines may end in CR CR LF" {
     """
 }
 
+test "a route that's wrong or can't be read is refused" {
+  plan = "# the east shore\nclean 959 288\nclean 960 288\n"
+  check_refused("--frames 60 --width 16", "line 3", plan)
+  check_refused("--route missing.txt --frames 60 --width 16", "missing.txt")
+}
+
 test "an error's line number counts CR LF as one line end, and CR CR or LF CR as two" {
   check_refused("", "line 4 ", "# the east shore\r\nwake 959 288\r\rclean 960 288\r")
   check_refused("", "line 4 ", "# one\n\r# three\rsleep 1 2\n")
 }
 
-test "the diary beside close frames of a hippo that's crowded against her boat" {
-  expect diary_of("--seed 141 --start 44 --frames 10 --camera close --out frames")
-    == "52 yawn 505 285"
+// --drowse
+
+test "--drowse reaches the frames, and 30 changes nothing" {
+  with_tool(() => {
+    drowse = each(0, 30, 120)
+    expect run_command("--drowse {drowse} --out a --width 50 --start 45 --frames 1")
+      == CommandResult {}
+    frame = read_file_bytes("a/00045.ppm") else panic("the frame is missing")
+    expect frame == film_at(45, :story, drowse: drowse).frame(50)
+    expect (frame == film_at(45, :story).frame(50)) == (drowse == 30)
+  })
+}
+
+test "the diary of no drowse, where she yawns as the lake falls still" {
+  expect diary_of("--drowse 0 --frames 230") == """
+    22 yawn 513 316
+    37 tooth 1 513 316
+    40 tooth 2 513 316
+    43 tooth 3 513 316
+    154 still 801
+    154 yawn 513 316
+    169 tooth 4 513 316
+    209 tooth 1 376 134
+    212 tooth 2 376 134
+    213 circles 428 185
+    215 tooth 3 376 134
+    """
+}
+
+test "with no drowse, her wait gives way to her patient's rest" {
+  set_time_limit(120s)
+  expect diary_of("--seed 2 --drowse 0 --start 3820 --frames 6") == """
+    3822 still 7960
+    3824 yawn 475 191
+    """
+}
+
+test "the diary of a drowse of one frame, at wake stops" {
+  plan = "wake 480 288\nwake 480 288\nclean 400 250\n"
+  expect diary_of("--drowse 1 --frames 420", plan) == """
+    21 yawn 480 288
+    33 done 1
+    158 still 801
+    159 yawn 480 288
+    171 done 2
+    194 tooth 1 400 258
+    197 tooth 2 400 258
+    200 tooth 3 400 258
+    201 circles 490 269
+    234 tooth 4 400 258
+    234 done 3
+    273 tooth 1 607 369
+    276 tooth 2 607 369
+    279 tooth 3 607 369
+    314 tooth 4 607 369
+    356 tooth 1 408 217
+    359 tooth 2 408 217
+    362 tooth 3 408 217
+    403 tooth 4 408 217
+    """
+}
+
+test "the diary of a short drowse" {
+  expect diary_of("--drowse 6 --frames 260") == """
+    28 yawn 513 316
+    43 tooth 1 513 316
+    46 tooth 2 513 316
+    49 tooth 3 513 316
+    160 still 801
+    166 yawn 513 316
+    181 tooth 4 513 316
+    221 tooth 1 376 134
+    224 tooth 2 376 134
+    225 circles 428 185
+    227 tooth 3 376 134
+    """
+}
+
+test "the diary of a drowse on another lake, from --start" {
+  plan = "wake 100 288\nclean 480 288\n"
+  expect diary_of("--drowse 12 --frames 200 --seed 7 --start 40", plan) == """
+    46 done 1
+    141 tooth 1 480 288
+    144 tooth 2 480 288
+    145 circles 412 309
+    147 tooth 3 480 288
+    183 tooth 4 480 288
+    183 done 2
+    229 tooth 1 535 82
+    232 tooth 2 535 82
+    235 tooth 3 535 82
+    """
+}
+
+test "the diary of a drowse of 30 is the default night's" {
+  expect diary_of("--drowse 30 --frames 230") == """
+    52 yawn 513 316
+    67 tooth 1 513 316
+    70 tooth 2 513 316
+    73 tooth 3 513 316
+    184 still 801
+    214 yawn 513 316
+    229 tooth 4 513 316
+    """
+}
+
+test "the diary of the longest drowse, beside saved frames" {
+  expect diary_of("--drowse 120 --frames 420 --width 16 --out frames") == """
+    142 yawn 513 316
+    157 tooth 1 513 316
+    160 tooth 2 513 316
+    163 tooth 3 513 316
+    274 still 801
+    394 yawn 513 316
+    409 tooth 4 513 316
+    """
+}
+
+test "a wrong --drowse is refused" {
+  value = each("121", "2.5", "-1", "long", "99999999999999999999", "")
+  check_refused("--width 16 --drowse {value}", "--drowse")
 }
