@@ -72,8 +72,9 @@ test "frames are never printed to a terminal, but can be saved from one" {
 
 test "a folder that can't be made is reported" {
   with_tool(() => {
-    failed = run_command("--out taken")
-    expect failed.exit_code == 1 and failed.stderr.starts_with("hippos: \"taken\"")
+    failed = run_command(each("--out taken", "--out taken --frames 1 --width 16"))
+    expect failed.exit_code == 1 and failed.stdout == ""
+    expect failed.stderr.starts_with("hippos: \"taken\"")
   })
 }
 
@@ -99,9 +100,14 @@ test "a diary from --start, on a route with no stops" {
     """
 }
 
+test "the diary of frames in which nothing is told is empty" {
+  expect diary_of("--start 74 --frames 110") == ""
+}
+
 test "a wrong --frames or --start is refused" {
   check_refused("--frames 0", "--frames")
   check_refused("--start {each("-1", "9223372036854775807")}", "--start")
+  check_refused("--start 9223372036854775807 --frames 1", "--start")
 }
 
 // --seed
@@ -274,6 +280,30 @@ test "the diary of a stop that's equally near to two hippos" {
     """
 }
 
+test "just the frames that were asked for are saved while she turns on the spot" {
+  with_tool(() => {
+    night = "{route_option("wake 293 193\nwake 283 211\n")} --seed 15 --drowse 2"
+    frames = "--start 28 --frames 20 --camera close --width 48 --out frames"
+    expect run_command("--diary {night} {frames}") == CommandResult { stdout: "30 done 1\n" }
+    for number in 27..=48 {
+      saved = read_file_bytes("frames/000{number}.ppm")
+      expect (saved is not none) == (28 <= number <= 47)
+      if saved is some(frame) {
+        expect frame.starts_with("P6\n48 28\n255\n") and frame.size == 13 + 48 * 28 * 3
+      }
+    }
+  })
+}
+
+test "a route may begin with a byte-order mark, and its numbers with zeros" {
+  expect diary_of("--seed -7 --frames 130", "\u{feff}clean 0300 007\n") == """
+    63 yawn 302 40
+    78 tooth 1 302 40
+    81 tooth 2 302 40
+    84 tooth 3 302 40
+    """
+}
+
 test "a route whose lines end in CR alone keeps the stops after its comment" {
   expect diary_of("--frames 200", "# Start a wave\rwake 100 288\rclean 480 288\r") == """
     52 yawn 94 291
@@ -326,6 +356,7 @@ test "a route's lines may end in CR CR LF" {
 test "a route that's wrong or can't be read is refused" {
   plan = "# the east shore\nclean 959 288\nclean 960 288\n"
   check_refused("--frames 60 --width 16", "line 3", plan)
+  check_refused("", "line 3", "wake 100 288\n\nclean 480 288 # the middle\n")
   check_refused("--route missing.txt --frames 60 --width 16", "missing.txt")
 }
 
@@ -368,6 +399,19 @@ test "with no drowse, her wait gives way to her patient's rest" {
   expect diary_of("--seed 2 --drowse 0 --start 3820 --frames 6") == """
     3822 still 7960
     3824 yawn 475 191
+    """
+}
+
+test "with no drowse, she holds her yawn at each shore until her patient could catch it" {
+  expect diary_of("--drowse 0 --frames 540", "wake 0 288\nwake 959 288\nwake 0 288\n") == """
+    30 yawn 26 275
+    42 done 1
+    274 still 801
+    276 yawn 933 274
+    288 done 2
+    521 still 801
+    522 yawn 26 275
+    534 done 3
     """
 }
 
