@@ -68,7 +68,7 @@ pub fn check_brush(film: Film) {
 }
 
 test "her brush is drawn in the mouth while she works, and never near one that's closing" {
-  var film = Film.new(each(1, 2), :wide), strokes = 0
+  var film = film_at(0, :wide, seed: each(1, 2)), strokes = 0
   for _ in 0..720 {
     film.advance()
     check_brush(film)
@@ -89,7 +89,7 @@ test "her idle brush stays out of the mouth of a patient that's right beside the
 
 test "in the picture, her arm reaches the tooth while she works, and is otherwise in the boat" {
   set_time_limit(120s)
-  var film = Film.new(each(1, 2), :wide), strokes = 0, escapes = 0
+  var film = film_at(0, :wide, seed: each(1, 2)), strokes = 0, escapes = 0
   for _ in 0..720 {
     film.advance()
     her = film.night.her
@@ -123,7 +123,7 @@ pub fn her_gape(film: Film, picture: Picture) -> Int {
 }
 
 test "her mouth opens and closes as she yawns, and at no other time" {
-  var film = Film.new(1, :wide), gapes = List<Int>()
+  var film = film_at(0, :wide), gapes = List<Int>()
   for _ in 0..80 {
     film.advance()
     gape = her_gape(film, close_up(film, canvas.point_of(film.night.her.at), 50, 50))

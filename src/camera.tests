@@ -8,7 +8,7 @@ fn yawners(night: Night) -> List<Vec2> {
 }
 
 test "the story leans in for her yawn, and shows every other yawn too" {
-  var night = Night.new(each(1, 2, 3)), camera = Camera.new(:story, night)
+  var night = Night.new(each(1, 2, 3), []), camera = Camera.new(:story, night)
   for _ in 0..800 {
     night.tick()
     camera.follow(night, yawners(night))
@@ -22,7 +22,7 @@ test "the story leans in for her yawn, and shows every other yawn too" {
 }
 
 test "the wide camera never moves, and the close one never loses her" {
-  var night = Night.new(1), wide = Camera.new(:wide, night), close = Camera.new(:close, night)
+  var night = Night.new(1, []), wide = Camera.new(:wide, night), close = Camera.new(:close, night)
   for _ in 0..500 {
     night.tick()
     wide.follow(night, yawners(night))
@@ -53,7 +53,7 @@ pub fn check_view(film: Film) {
 
 test "on any lake, the story shows the whole of every yawn, wherever it's drawn" (seed: Int) {
   set_time_limit(120s)
-  var film = Film.new(seed, :story)
+  var film = film_at(0, :story, seed)
 
   // That takes in two of her yawns, and the camera's drawing back from each.
   for _ in 0..290 {
@@ -90,7 +90,7 @@ test "at the shore, the boat doesn't push a yawning hippo out of the picture" {
 }
 
 test "the story shows her yawn, just before each round's first hippo opens" {
-  var film = Film.new(1, :story)
+  var film = film_at(0, :story)
   for _ in 0..2 {
     film.advance()
     while film.night.her.task != :yawning(8) { film.advance() }

@@ -51,7 +51,7 @@ test "a hippo that has been swept far from home comes back, and her patient come
 }
 
 test "with no route, the leash holds only her patient" {
-  night = Night.new(1)
+  night = Night.new(1, [])
   boat = Boat { pose: Pose { center: canvas.point_of(night.her.at), facing: vec2(1, 0) } }
   var crowd = Crowd.new(night, boat)
   patient = crowd.patient
@@ -119,7 +119,7 @@ pub fn check_room(film: Film) {
 
 test "on any lake, each hippo is drawn clear of the others, her boat and her arm" (seed: Int) {
   set_time_limit(120s)
-  var film = Film.new(seed, :wide)
+  var film = film_at(0, :wide, seed)
   for _ in 0..400 {
     check_room(film)
     film.advance()
@@ -189,7 +189,7 @@ fn Film.check_settling(edit self, ticks: Int) {
 
 test "a hippo that's crowded against her resting boat doesn't shiver" {
   (seed, ticks) = each((141, 220), (151, 60), (152, 60), (180, 60), (244, 550))
-  var film = Film.new(seed, :close)
+  var film = film_at(0, :close, seed)
   film.check_settling(ticks)
 }
 

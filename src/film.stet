@@ -7,7 +7,7 @@ import ./canvas { Canvas }
 import ./crowd { Crowd }
 import ./hippo { Hippo }
 import ./hippo_art { Pose }
-import ./hygienist { Drowse, usual_drowse }
+import ./hygienist { Drowse }
 import ./night { Night }
 import ./route { Stop }
 import ./washes
@@ -25,12 +25,8 @@ pub type Film {
 }
   claim @looks.size == @night.hippos.size and @crowd.centers.size == @night.hippos.size
 
-pub fn Film.new(
-  seed: Int,
-  style: camera.Style,
-  stops: [Stop] = [],
-  drowse: Drowse = usual_drowse,
-) -> Film uses nothing {
+pub fn Film.new(seed: Int, style: camera.Style, stops: [Stop], drowse: Drowse) -> Film
+    uses nothing {
   night = Night.new(seed, stops, drowse)
   boat = Boat { pose: Pose { center: canvas.point_of(night.her.at), facing: vec2(1, 0) } }
   Film {

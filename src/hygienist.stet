@@ -49,7 +49,7 @@ fn reluctance(from: Spot, candidate: Hippo) -> Int {
 }
 
 // She only picks her own patient when her route has no stop left.
-pub fn choose_patient(from: Spot, hippos: [Hippo], stop: Stop? = none) -> Size {
+pub fn choose_patient(from: Spot, hippos: [Hippo], stop: Stop?) -> Size {
   require hippos.size > 0
   claim result < hippos.size
 
@@ -63,7 +63,7 @@ fn has_time_for_a_tooth(patient: Hippo) -> Bool {
 }
 
 // Takes her next turn, after the hippos have had theirs.
-pub fn Hygienist.act(edit self, edit hippos: List<Hippo>, stops: [Stop] = []) {
+pub fn Hygienist.act(edit self, edit hippos: List<Hippo>, stops: [Stop]) {
   require @patient < hippos.size
 
   match @task {

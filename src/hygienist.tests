@@ -7,7 +7,7 @@ fn ages_brushed(arrival: hippo.Age) -> List<Int> {
   var hippos: List<Hippo> = [Hippo { ..hippo_at(2490), mood: :yawning(arrival) }]
   var her = Hygienist { at: boat, patient: 0 }, ages = List<Int>()
   while hippos[0].mood is :yawning(age) {
-    her.act(edit hippos)
+    her.act(edit hippos, [])
     if her.task is :brushing(_) { ages.push(age) }
     hippos = herd.next(hippos, none)
   }
@@ -29,7 +29,7 @@ test "she rows up to a patient anywhere on the lake, at no more than her speed" 
   var hippos: List<Hippo> = [Hippo { at: goal }], her = Hygienist { at: start, patient: 0 }
   for _ in 0..150 {
     before = her.at
-    her.act(edit hippos)
+    her.act(edit hippos, [])
     expect her.at.distance(before) <= 48
   }
 
@@ -39,7 +39,7 @@ test "she rows up to a patient anywhere on the lake, at no more than her speed" 
 test "she prefers dull teeth, a hippo that's ready, and a trip of about eleven lengths" {
   east = hippo_at(3500)
   west = hippo_at(1300)
-  expect choose_patient(boat, [Hippo { ..east, teeth: [9; 4] }, west]) == 1
-  expect choose_patient(boat, [Hippo { ..east, mood: :resting(5) }, west]) == 1
-  expect choose_patient(boat, [hippo_at(2500), hippo_at(4000), east]) == 2
+  expect choose_patient(boat, [Hippo { ..east, teeth: [9; 4] }, west], none) == 1
+  expect choose_patient(boat, [Hippo { ..east, mood: :resting(5) }, west], none) == 1
+  expect choose_patient(boat, [hippo_at(2500), hippo_at(4000), east], none) == 2
 }

@@ -40,7 +40,7 @@ pub type Night {
     @her.task is not :brushing(_) and @her.tooth == 0
   }
 
-pub fn Night.new(seed: Int, stops: [Stop] = [], drowse: Drowse = usual_drowse) -> Night {
+pub fn Night.new(seed: Int, stops: [Stop], drowse: Drowse = usual_drowse) -> Night {
   // No yawn or shine is there from the start, where a tick's claims couldn't account for it.
   claim every member in result.hippos { member.mood is :calm and member.teeth == [0; 4] }
   claim result.stops == stops and result.her.stops_done == 0 and result.her.tooth == 0

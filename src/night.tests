@@ -2,7 +2,7 @@ import shading
 import ./place { Place }
 
 test "she rows in, grows sleepy and yawns, and then one hippo opens" {
-  var night = Night.new(each(1, 2)), tasks = List<hygienist.Task>()
+  var night = Night.new(each(1, 2), []), tasks = List<hygienist.Task>()
   while herd.is_still(night.hippos) {
     tasks.push(night.her.task)
     night.tick()
@@ -18,7 +18,7 @@ test "she rows in, grows sleepy and yawns, and then one hippo opens" {
 
 test "however long the night, the lake is never still for long, and each yawn of hers is caught" {
   set_time_limit(120s)
-  var night = Night.new(each(5, 6)), still_for = 0, rounds = 0
+  var night = Night.new(each(5, 6), []), still_for = 0, rounds = 0
   for _ in 0..5000 {
     night.tick()
     still_for = if herd.is_still(night.hippos) { still_for + 1 } else { 0 }
@@ -90,7 +90,7 @@ fn History.spirals(self) -> List<(Int, Spot)> {
 }
 
 test "waves circle near the places where she has lingered" {
-  history = record_history(Night.new(each(1, 2, 3, 4)), 720, (edit _) => {})
+  history = record_history(Night.new(each(1, 2, 3, 4), []), 720, (edit _) => {})
   spirals = history.spirals()
   expect spirals.size >= 10
 
@@ -100,7 +100,7 @@ test "waves circle near the places where she has lingered" {
 }
 
 test "if her work leaves no shine, there are only rings" {
-  history = record_history(Night.new(each(1, 2)), 720, (edit night) => {
+  history = record_history(Night.new(each(1, 2), []), 720, (edit night) => {
     for edit member in night.hippos { member.teeth = [0; 4] }
   })
 

@@ -1,7 +1,7 @@
 import ./route
 
 test "the default night's first hippo opens at frame 61, and a second round follows the first" {
-  var night = Night.new(1)
+  var night = Night.new(1, [])
   expect wait_for_her_yawn(edit night) == 61
   wait_for_stillness(edit night)
 
@@ -10,7 +10,7 @@ test "the default night's first hippo opens at frame 61, and a second round foll
 }
 
 test "a new night's herd makes one ring, wherever it starts" {
-  hippos = Night.new(4).hippos
+  hippos = Night.new(4, []).hippos
   first = each(0, hippos.size - 1)
   expect yawns_without_her(hippos, first) == List.filled(hippos.size, 1)
 }
