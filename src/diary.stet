@@ -5,8 +5,8 @@ import ./hippo { Hippo }
 import ./night { Night }
 import ./place { Place }
 
-// Returns this frame's lines. `done_before` is how many stops were done on the frame before it.
-pub fn lines(frame: Int, night: Night, done_before: Size) -> Text uses nothing {
+// Returns this frame's lines.
+pub fn lines(frame: Int, night: Night) -> Text uses nothing {
   her = night.her
   var text = ""
 
@@ -20,7 +20,7 @@ pub fn lines(frame: Int, night: Night, done_before: Size) -> Text uses nothing {
     }
   }
 
-  if her.stops_done > done_before { text.add("{frame} done {her.stops_done}\n") }
+  if night.has_just_finished_stop { text.add("{frame} done {her.stops_done}\n") }
   if first_to_circle(night.hippos) is some(first) { text.add("{frame} circles {first}\n") }
 
   // The hippos forget a round's yawns on the frame after the lake falls still.

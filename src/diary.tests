@@ -3,10 +3,9 @@ import ./lake
 import ./route { Stop }
 
 fn diary_of(seed: Int, stops: [Stop], frames: Int, drowse: Drowse = 30) -> List<Text> {
-  var night = Night.new(seed, stops, drowse), text = "", done_before = 0
+  var night = Night.new(seed, stops, drowse), text = ""
   for frame in 0..frames {
-    text.add(lines(frame, night, done_before))
-    done_before = night.her.stops_done
+    text.add(lines(frame, night))
     night.tick()
   }
 

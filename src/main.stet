@@ -39,16 +39,13 @@ fn read_route(file: cli.File?) -> List<Stop> {
 
 fn make_film(options: Options, stops: [Stop]) {
   if options.out is some(folder) { io.make_folders(folder.path()) }
-  var film = Film.new(options.seed, options.camera, stops, options.drowse), done_before = 0
+  var film = Film.new(options.seed, options.camera, stops, options.drowse)
   for number in 0..options.start + options.frames {
     if number >= options.start {
       write_frame(options, film, number)
-      if options.diary {
-        io.write_stdout(diary.lines(number, film.night, done_before))
-      }
+      if options.diary { io.write_stdout(diary.lines(number, film.night)) }
     }
 
-    done_before = film.night.her.stops_done
     film.advance()
   }
 }

@@ -13,6 +13,7 @@ pub type Night {
   pub readonly hippos: List<Hippo>,
   pub readonly her: Hygienist,
   pub readonly stops: List<Stop>,
+  pub readonly has_just_finished_stop: Bool = false,  // on this very tick
 }
   claim @her.patient < @hippos.size
   claim @her.task is :rowing or rules.is_near(@her.at, @hippos[@her.patient].at, 100)
@@ -94,6 +95,7 @@ pub fn Night.tick(edit self) {
   claim @her.tooth == if her.task is :brushing(1) { (her.tooth + 1) % 4 } else { her.tooth }
   claim @stops == old @stops
   claim @her.stops_done == her.stops_done + if rules.is_finishing_stop(her, @stops) { 1 } else { 0 }
+  claim @has_just_finished_stop == rules.is_finishing_stop(her, @stops)
   claim @her.patient == her.patient
     or rules.is_finishing_stop(her, @stops)
     or (her.task == :brushing(1) and her.tooth == 3)
@@ -172,6 +174,8 @@ pub fn Night.tick(edit self) {
 
   prompted = if @her.task == :yawning(hygienist.widest_yawn) { some(@her.patient) } else { none }
   @hippos = herd.next(@hippos, prompted)
+  done_before = @her.stops_done
   @her.act(edit @hippos, @stops)
+  @has_just_finished_stop = @her.stops_done > done_before
   proof if not rules.nobody_yawns(before) { rules.less_is_left(before, @hippos) }
 }
