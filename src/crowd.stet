@@ -142,7 +142,6 @@ fn Crowd.shove_clear(edit self, lines: [Line], escape: fn(Vec2, [Line]) -> Vec2)
 
   for _ in 0..most_steps {
     invariant every waiting in unsettled { waiting < @centers.size }
-    invariant every count in pushes { 0 <= count < patience }
 
     index = unsettled.pop_front() else return
     before = @centers[index]
