@@ -1,16 +1,21 @@
 # Night Rounds Among Hippos
 
-A command that paints a short film as PPM frames. Yawns ripple across a dark lake of about 800
-hippos, and a hygienist rows after them. Each tooth that she cleans carries its owner's yawn farther
-through the mist, until the rings tear and curl into spirals. When the lake falls still, she nods,
-yawns, and starts it again.
+This command paints a short film, as a run of PPM pictures to be played at 12 frames a second. Yawns
+ripple across a dark lake of about 800 hippos, and a hygienist rows after them. Each tooth that she
+cleans carries its owner's yawn farther through the mist, until the waves tear and curl into
+spirals. When the lake falls still, she nods, yawns, and starts it again.
 
 ## Running it
+Build the command, and paint one picture of the spirals. It takes 1.7 MB.
 
-    stet build                    # builds tmp/main
-    tmp/main --out tmp/frames     # 00000.ppm to 00719.ppm: a minute at 12 frames a second, 1.2 GB
-    tmp/main --start 352 --frames 1 --width 1920 > tmp/spirals.ppm
-    tmp/main --start 359 --frames 1 --camera close > tmp/patient.ppm
+    stet build
+    tmp/main --start 352 --frames 1 > tmp/spirals.ppm
+
+To make a film, give it a folder. The first of these saves ten seconds at a small size, in which
+she yawns and a wave spreads. The second saves the whole default minute, as 00000.ppm to 00719.ppm.
+
+    tmp/main --start 40 --frames 120 --width 320 --out tmp/short   # 22 MB
+    tmp/main --out tmp/frames                                      # 1.2 GB
 
 Without `--out`, the frames are printed one after another, for a player or an encoder to read.
 They're never printed to a terminal: the command asks for `--out` or a pipe, and exits with 2. With
@@ -21,7 +26,36 @@ They're never printed to a terminal: the command asks for `--out` or a pipe, and
 - Names are padded to five digits, so `100000.ppm` sorts before `99999.ppm`. Play a film that long
   by a pattern such as `%05d.ppm`, and not by `*.ppm`.
 
-| Option | Default | |
+## How the night works
+The rest of this page uses these words.
+
+- A **tick** is one frame of the film.
+- A **length** is the closest that two hippos lie. The lake's picture is 48 lengths across.
+- A **round** begins with a yawn of hers, and ends when the lake falls **still**, which means that
+  no hippo is yawning any more. She then **drowses** for a while, and begins the next.
+- Her **patient** is the hippo that she's rowing to, or has moored beside. It's the only one that
+  she brushes, and the only one that catches her yawn.
+- A **gleam** is a yawn that clean teeth make visible from farther off than a dull one.
+
+A yawn lasts 16 ticks, and the mouth is open from tick 3 through 13. Ten ticks of rest follow. After
+ten yawns a hippo dozes, and sinks a little, until the lake is still.
+
+The mist hides a dull yawn beyond 1.75 lengths. Each of the four teeth adds 1.25 when it's newly
+cleaned, which fades over 500 ticks. A gold ring shows how far a gleam reaches, and passes under the
+mouths that it crosses. A gleam dazzles a resting hippo, which starts its rest over. That's what
+tears the waves, which would otherwise spread as plain rings.
+
+She needs three ticks for a tooth, and stays with a patient until all four are done. When she picks
+her own, she likes dull teeth about eleven lengths off, ahead of the wave and away from the shore.
+
+The pigments are rose madder and coral, drying through cobalt violet to ultramarine, on indigo. A
+gleam is gamboge.
+
+In the default night she first yawns near frame 55, and one ring crosses the lake. Her second yawn,
+near 220, grows into spirals by 350. The hippos have dozed off by 660, and she begins again.
+
+## Options
+| Option | Default | What it sets |
 |-|-|-|
 | `--out FOLDER` | | where to save the frames |
 | `--frames N` | 720 | how many to paint |
@@ -29,19 +63,18 @@ They're never printed to a terminal: the command asks for `--out` or a pipe, and
 | `--seed N` | 1 | chooses the lake |
 | `--width N` | 960 | 16 to 16,384 pixels. The height is three fifths of it |
 | `--camera NAME` | story | `story` leans in for her yawn, `wide` shows the whole lake, and `close` follows her |
-| `--route FILE` | | the stops that she keeps before she picks her own patients |
+| `--route FILE` | | a list of hippos for her to visit before she picks her own patients |
 | `--drowse N` | 30 | how many frames she waits on a still lake before she yawns, from 0 to 120 |
 | `--diary` | | print what happens in place of the pictures. With `--out`, they're saved too |
 
-It exits with 2 for a wrong option, or a route that's wrong or can't be read, and then nothing is
-printed or saved. It exits with 1 if a frame or the diary can't be written.
-
-In the default night she first yawns near frame 55, and one ring crosses the lake. Her second yawn,
-near 220, grows into spirals by 350. The hippos have dozed off by 660, and she begins again.
+The command exits with 2 for a wrong option, or a route that's wrong or can't be read, and then
+nothing is printed or saved. It exits with 1 if a frame or the diary can't be written.
 
 ## How long she drowses
-    tmp/main --drowse 0 --out tmp/lively      # each round is hard on the heels of the last
-    tmp/main --drowse 120 --out tmp/bedtime   # she nods for ten seconds
+With `--drowse 0`, each round is hard on the heels of the last. With 120, she nods for ten seconds.
+
+    tmp/main --drowse 0 --frames 240 --width 320 --out tmp/lively
+    tmp/main --drowse 120 --frames 240 --width 320 --out tmp/bedtime
 
 In every round, the wait starts once the lake is still and she's beside her patient. So her first
 yawn of the default night begins at frame 22 + N. With 0, she can yawn on the very frame when the
@@ -53,7 +86,9 @@ frames to lean in, so a short wait leaves it farther off.
 A hippo's rest is never cut short. So with 0 or 1, if her patient was among the very last to yawn,
 she holds her yawn for a frame or two, until it will have rested in time to catch it.
 
-## Planning her rounds
+## Planning her route
+A route is a text file that sends her to the places that you choose.
+
 A place is `X Y`: a pixel of the `wide` picture at the default width, from `0 0` at the top left to
 `959 575`, whatever `--width` and `--camera` say. A hippo's place is the pixel in which its middle
 lies when nothing has pushed it aside. A tie between hippos goes to the smaller Y, then the smaller
@@ -107,24 +142,15 @@ Each line is a frame's number and one of these, in this order within a frame.
 
 So look for spirals after a `circles` line. Here a pair of them has curled up by frame 275:
 
-    tmp/main --route spirals.txt --start 160 --frames 240 --out tmp/spirals
-
-## How the night works
-A tick is one frame, and a length is the closest that two hippos lie.
-
-- **A yawn** lasts 16 ticks, and the mouth is open from tick 3 through 13. Ten ticks of rest follow.
-- **The mist** hides a dull yawn beyond 1.75 lengths. Each of the four teeth adds 1.25 when it's
-  newly cleaned, which fades over 500 ticks. A gold ring shows how far a gleam reaches, and passes
-  under the mouths that it crosses.
-- **A gleam dazzles** a resting hippo, which starts its rest over. That's what tears the waves.
-- **A hippo dozes** after ten yawns, and sinks a little, until the lake is still.
-- **She** needs three ticks for a tooth, and stays with a patient until all four are done. When she
-  picks her own, she likes dull teeth about eleven lengths off, ahead of the wave and away from the
-  shore.
-- **The pigments** are rose madder and coral, drying through cobalt violet to ultramarine, on
-  indigo. A gleam is gamboge.
+    tmp/main --route spirals.txt --start 160 --frames 240 --width 320 --out tmp/spirals
 
 ## What's proved
+In short, the night keeps its rules. A hippo only catches a yawn that it can see, it always rests
+between yawns, and its teeth gradually dull. She always gets her arm out in time, and keeps to her
+route. The lake always falls still, and she always starts it again. Each frame is a whole picture,
+but what it shows is only tested, and so are the spirals and the diary.
+
+### The night, in detail
 These hold on every lake and route, and with any `--drowse N`. The claims about one tick are in
 src/night.stet, and those about whole rounds and stops are in src/rounds.stet. Both use the terms of
 src/rules.stet.
@@ -151,6 +177,7 @@ src/rules.stet.
   before the first hippo yawns. If N is 0 or 1, a round can begin before then, and isn't covered.
 - Working out what she and the hippos do in a tick always ends, and never panics.
 
+### The frames
 Those proofs stop at the night's state, and say nothing of how it's drawn. Of the frames, this much
 is proved:
 
@@ -160,15 +187,17 @@ is proved:
   from the count of frames, which is checked as it runs and allows 2^56.
 
 ## What's only tested
-- That waves circle near where she has worked, on four seeds, and that the route above makes
-  spirals. Both depend on the tuning.
-- How a route's file is read, with any mixture of line ends.
-- That the default night's frames don't change by accident. They're compared with a checksum.
-- The diary. It's compared with a slow watcher that does its own counting, on generated lakes,
-  routes and drowses, and it changes no saved frame.
-- That she picks her patients as described, and reaches them while the waves are running.
-- That the hippos lie close enough together for a ring to reach them all, and doze after ten yawns.
-- What the frames show. Tests read the pixels, and find:
+Tests try the rest on examples, so they can miss a case.
+
+- Waves circle near where she has worked, on four seeds, and the route above makes spirals. Both
+  depend on the tuning.
+- A route's file is read as described, with any mixture of line ends.
+- The default night's frames match a checksum, so that they don't change by accident.
+- The diary agrees with a slow watcher that does its own counting, on generated lakes, routes and
+  drowses, and it changes no saved frame.
+- She picks her patients as described, and reaches them while the waves are running.
+- The hippos lie close enough together for a ring to reach them all, and doze after ten yawns.
+- The frames show the night. Tests read the pixels, and find:
   - her arm at the tooth while she works and otherwise in the boat, on every frame of two films;
   - her head nodding and her lantern dimming as she drowses, and her mouth opening as she yawns;
   - pink open mouths, white clean tusks and yellow dull ones, and the twinkle in a shut mouth;
@@ -176,16 +205,26 @@ is proved:
     and routes, and the pink of each yawn that begins on it;
   - paint that blooms around open mouths and dries to violet, and mist that drifts;
   - each hippo where it lies, lower when it dozes, and at the right scale for each camera.
-- That hippos are drawn clear of each other and her boat, and all but her patient clear of her arm.
+- Hippos are drawn clear of each other and her boat, and all but her patient clear of her arm.
   That's tried on generated routes and drowses too, at the shore and with stops close together.
-- That hippos settle beside her resting boat, and none swings to and fro. Each is followed from
-  frame to frame, on generated lakes, routes and drowses.
-- That the `story` and `wide` cameras show the whole of every yawn, and that `close` never loses
-  her.
-- The command: each option reaches the frames, printed and saved frames are the same, a terminal
-  gets none, and a failed write is reported.
+- Hippos settle beside her resting boat, and none swings to and fro. Each is followed from frame to
+  frame, on generated lakes, routes and drowses.
+- The `story` and `wide` cameras show the whole of every yawn, and `close` never loses her.
+- Each option reaches the frames, printed and saved frames are the same, a terminal gets none, and a
+  failed write is reported.
 
 Placing the hippos and drawing back the camera aren't proved to end, and the libraries that the
 command calls aren't proved never to panic. Nor is it proved that a hippo that's making room always
-finds a gap, and the command would panic if one didn't. Nothing checks the look of the oars or the
+finds a gap, and the command would panic if one didn't. If making room took over 100,000 steps, that
+frame would be painted with some hippos still too close. Nothing checks the look of the oars or the
 bank.
+
+## Changing it
+NOTES.md lists the rules that a change has to keep. `stet test` runs the tests quickly, and a change
+is ready when these pass:
+
+    stet prove --thorough
+    stet test --thorough --scripts
+
+The night itself is worked out in src/night.stet, and src/film.stet turns it into frames. Most tests
+are beside the module that they look at, and src/main.tests tries the command, option by option.
